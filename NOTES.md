@@ -1,0 +1,22 @@
+# Notes
+
+## Open questions about the spec
+- **What if lineages could meet, but might not?** Say a colony draws migrants from two homelands that
+  have no contact. Its samples may merge in the colony, or be stranded one in each homeland. Such a
+  world is refused for every seed, and the two homelands are named. Keeping only the lucky runs would
+  give trees that are too short, and nobody would be told.
+- **What is a change?** One symbol replaces another. Nothing is inserted or deleted, so all the
+  sequences stay aligned. The spec lists no rate of change or alphabet, so the caller gives those too.
+- **Do migration rates change over time?** The spec says that only of sizes, so they don't.
+- **How are the random numbers supplied?** As a `random.Rng`, which the package draws from.
+
+## Rules that must always hold
+1. All my samples are in one tree, with the dates and populations that I gave them, and they descend
+   from one ancestor.
+2. Lineages merge only while they share a population, and get there only by the migrations that I gave.
+3. No ancestor is younger than its descendants.
+4. Applying the changes along a sample's branch path to the original gives exactly its sequence.
+5. I'm told about populations that can never meet, and am not left waiting. A world whose lineages are
+   sure to meet isn't refused for that.
+6. Merges, moves and changes are as frequent as my sizes and rates say.
+7. The same input and the same random numbers give the same history.
