@@ -1,0 +1,107 @@
+// A tree while it's being grown. This keeps the rules about the tree's shape, whichever events the
+// simulation chooses and however it times them.
+
+part of tree
+
+// When and where a sample was taken.
+pub data Tip { date: F64, population: Size }
+
+pub type Forest {
+  pub readonly nodes: List<Node>,
+  pub readonly sample_count: Size,
+  // The date that the lineages have been traced back to.
+  pub readonly now: F64,
+  // For each population, the nodes whose lineages are in it now.
+  pub readonly lineages: List<List<Size>>,
+  // For each node, whether its lineage has been traced yet. A sample waits for its date.
+  is_traced: List<Bool>,
+}
+  claim @sample_count >= 1 and @is_traced.size == @nodes.size and not @now.is_nan()
+  claim is_genealogy(@nodes, @sample_count)
+  claim @nodes.count(node => node.parent is none) == 2 * @sample_count - @nodes.size
+  claim every i, node in @nodes {
+    @is_traced[i] or (node.parent is none and node.moves.is_empty())
+  }
+  claim every population, present in @lineages {
+    every i in present {
+      i < @nodes.size and @is_traced[i] and @nodes[i].is_loose_in(population, @now)
+    }
+  }
+  claim every present in @lineages { has_no_repeats(present) }
+
+pub fn Forest.new(tips: [Tip], population_count: Size) -> Forest {
+  require tips.size >= 1, tips.all(tip => tip.date.is_finite())
+
+  Forest {
+    nodes: tips.map(tip => Node { date: tip.date, population: tip.population }),
+    sample_count: tips.size,
+    now: F64.infinity(),
+    lineages: List.filled(population_count, List<Size>()),
+    is_traced: List.filled(tips.size, false),
+  }
+}
+
+// Whether every sample has been traced back to one ancestor.
+pub fn Forest.is_complete(self) -> Bool { @nodes.size == 2 * @sample_count - 1 }
+
+pub fn Forest.go_back_to(edit self, date: F64) {
+  require date <= @now
+
+  @now = date
+}
+
+// Starts to trace a sample's lineage.
+pub fn Forest.start(edit self, sample: Size) {
+  require sample < @nodes.size and not @is_traced[sample] and @now <= @nodes[sample].date
+
+  @is_traced[sample] = true
+  @lineages[@nodes[sample].population].push(sample)
+}
+
+// Traces the lineage in this slot of population `to` back to population `from`.
+pub fn Forest.trace_move(edit self, from: Size, to: Size, slot: Size) {
+  node = @lineages[to].swap_remove(slot)
+  @nodes[node].add_move(Move { date: @now, from, to })
+  @lineages[from].push(node)
+}
+
+// Gives a common parent to the lineages in two slots of a population.
+pub fn Forest.merge(edit self, population: Size, slot: Size, other_slot: Size) {
+  require slot != other_slot, @now.is_finite()
+
+  left = @lineages[population][slot]
+  right = @lineages[population][other_slot]
+  parent = @nodes.size
+  @nodes[left].parent = parent
+  @nodes[right].parent = parent
+  @nodes.push(Node { date: @now, population, children: (left, right) })
+  @is_traced.push(true)
+  @lineages[population][slot] = parent
+  _ = @lineages[population].swap_remove(other_slot)
+}
+
+pub fn Forest.into_tree(take self) -> Tree {
+  require @is_complete()
+
+  Tree { sample_count: @sample_count, nodes: take @nodes }
+}
+
+fn Node.add_move(edit self, move: Move) {
+  proved require @is_loose_in(move.to, move.date)
+
+  @moves.push(move)
+}
+
+// Whether the node has no parent yet, and its lineage is in this population at this date.
+spec fn Node.is_loose_in(self, population: Int, date: F64) -> Bool {
+  @parent is none
+    and @population_at(@moves.size) == population
+    and date <= @date_at(@moves.size)
+    and date <= @date
+}
+
+spec fn has_no_repeats(nodes: [Size]) -> Bool {
+  every j in 0..nodes.size {
+    every i in 0..j { nodes[i] != nodes[j] }
+  }
+}

@@ -1,0 +1,73 @@
+// A finished family tree. Dates count forward, so an ancestor has an earlier date than its
+// descendants. A population is given by its position in the world's list.
+
+part forest
+
+// At this date the line of descent left one population, and carried on in another.
+pub data Move { date: F64, from: Size, to: Size }
+
+// A sample, or an ancestor in which two lineages merge. Its branch is the line of descent between
+// it and its parent.
+pub type Node {
+  pub readonly date: F64,
+  pub readonly population: Size,
+  pub readonly parent: Size? = none,            // Only the root has none.
+  pub readonly children: (Size, Size)? = none,  // Only a sample has none.
+  pub readonly moves: List<Move> = [],          // The moves on its branch, latest first.
+}
+  claim @date.is_finite()
+  // The moves form an unbroken trail into the past.
+  claim every i, move in @moves { move.to == @population_at(i) and move.date <= @date_at(i) }
+
+// The samples come first, in the order that they were given. The ancestors follow from the latest
+// to the earliest, so the root is last.
+pub type Tree { pub readonly nodes: List<Node>, pub readonly sample_count: Size }
+  claim @nodes.size == 2 * @sample_count - 1
+  claim is_genealogy(@nodes, @sample_count)
+  claim every i, node in @nodes { (node.parent is none) == (i == @nodes.size - 1) }
+
+// The one ancestor of all the samples. If there's a single sample, it's that sample.
+pub fn Tree.root(self) -> Size {
+  claim result == @nodes.size - 1
+
+  @nodes.size - 1
+}
+
+// Where a node's lineage is once it has been traced back through this many of its moves.
+pub spec fn Node.population_at(self, move_count: Int) -> Int {
+  if @moves.get(move_count - 1) is some(move) { move.from } else { @population }
+}
+
+// The date that a node's lineage has reached after this many of its moves.
+pub spec fn Node.date_at(self, move_count: Int) -> F64 {
+  if @moves.get(move_count - 1) is some(move) { move.date } else { @date }
+}
+
+// Whether the child's lineage had come to the parent's population by the parent's date.
+pub spec fn Node.leads_to(self, parent: Node) -> Bool {
+  @population_at(@moves.size) == parent.population
+    and parent.date <= @date_at(@moves.size)
+    and parent.date <= @date
+}
+
+// The rules for the links between nodes, which also hold while the tree is being grown.
+pub spec fn is_genealogy(nodes: [Node], sample_count: Int) -> Bool {
+  (every i, node in nodes { (node.children is none) == (i < sample_count) })
+    and (every i, node in nodes {
+      if node.parent is some(parent) {
+        i < parent < nodes.size
+          and node.leads_to(nodes[parent])
+          and nodes[parent].children is some((left, right))
+          and (i == left or i == right)
+      }
+    })
+    and every i, node in nodes {
+      if node.children is some((left, right)) {
+        left != right
+          and left < i
+          and right < i
+          and nodes[left].parent == i
+          and nodes[right].parent == i
+      }
+    }
+}
