@@ -1,0 +1,102 @@
+// What the caller describes, and the checks on it. Dates count forward in any one unit, such as
+// years, and every rate is per that unit.
+
+import ./tree { Tip }
+
+pub data World {
+  populations: List<Population>,
+  migrations: List<Migration> = [],
+  // How long a generation lasts. Two lineages that share a population merge at a rate of 1 / size
+  // per generation.
+  generation: F64 = 1.0,
+}
+
+// The size counts the copies of the sequence that can be parents, so it's 2N for N diploids.
+pub data Population { name: Text, size: F64 }
+
+// Forward in time, the share of `to` that's replaced by migrants from `from` in a unit of time. So
+// a lineage in `to` is traced back to `from` at this rate. It's one-way.
+pub data Migration { from: Text, to: Text, rate: F64 }
+
+pub data Sample { name: Text, date: F64, population: Text }
+
+// Why no tree was grown.
+pub type GrowError =
+  | no_samples
+  | bad_generation
+  | duplicate_population(Text)
+  | unknown_population(Text)
+  | bad_size(Text)                  // The population's name.
+  | bad_migration_rate(Text, Text)  // The migration's `from` and `to`.
+  | bad_sample_date(Text)           // The sample's name.
+
+GrowError is Shown {
+  fn text(self) -> Text {
+    match self {
+      :no_samples => "there are no samples"
+      :bad_generation => "the length of a generation must be finite and above 0"
+      :duplicate_population(name) => "two populations are named '{name}'"
+      :unknown_population(name) => "no population is named '{name}'"
+      :bad_size(name) => "the size of '{name}' must be finite and above 0"
+      :bad_migration_rate(from, to) =>
+        "the rate of migration from '{from}' to '{to}' must be finite and at least 0"
+      :bad_sample_date(name) => "the date of sample '{name}' isn't finite"
+    }
+  }
+}
+
+// A way for a lineage to leave a population, going back in time.
+pub data Route { from: Size, rate: F64 }
+
+// The checked input, with a number in place of each population's name.
+pub data Plan {
+  tips: List<Tip>,
+  routes: List<List<Route>>,  // For each population, where its migrants come from.
+}
+
+pub fn World.plan(self, samples: [Sample]) -> Plan {
+  if samples.is_empty() { fail GrowError.no_samples }
+  if not is_positive(@generation) { fail GrowError.bad_generation }
+  for population in @populations { population.check() }
+
+  numbers = @population_numbers()
+  var routes = List.filled(@populations.size, List<Route>())
+  for migration in @migrations {
+    from = number_of(migration.from, numbers)
+    to = number_of(migration.to, numbers)
+    if not (migration.rate == 0.0 or is_positive(migration.rate)) {
+      fail GrowError.bad_migration_rate(migration.from, migration.to)
+    }
+
+    // The zeros and the diagonal of a migration matrix move nobody.
+    if migration.rate > 0.0 and from != to { routes[to].push(Route { from, rate: migration.rate }) }
+  }
+
+  var tips = List<Tip>()
+  for sample in samples {
+    if not sample.date.is_finite() { fail GrowError.bad_sample_date(sample.name) }
+    tips.push(Tip { date: sample.date, population: number_of(sample.population, numbers) })
+  }
+
+  Plan { tips, routes }
+}
+
+fn Population.check(self) {
+  if not is_positive(@size) { fail GrowError.bad_size(@name) }
+}
+
+fn World.population_numbers(self) -> Map<Text, Size> {
+  var numbers = Map<Text, Size>()
+  for number, population in @populations {
+    if numbers.has(population.name) { fail GrowError.duplicate_population(population.name) }
+    numbers[population.name] = number
+  }
+
+  numbers
+}
+
+fn number_of(name: Str, numbers: Map<Text, Size>) -> Size {
+  numbers.get(name) else fail GrowError.unknown_population(name)
+}
+
+fn is_positive(number: F64) -> Bool { number > 0.0 and number.is_finite() }

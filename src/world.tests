@@ -1,0 +1,61 @@
+fn two_towns() -> World {
+  World {
+    populations: [Population { name: "Ely", size: 50.0 }, Population { name: "York", size: 80.0 }],
+    migrations: [Migration { from: "York", to: "Ely", rate: 0.25 }],
+  }
+}
+
+const from_york: List<Sample> = [Sample { name: "A", date: 1400.0, population: "York" }]
+
+test "names become numbers, and a route leads back to where migrants come from" {
+  plan = two_towns().plan(from_york)
+  expect plan.tips == [Tip { date: 1400.0, population: 1 }]
+  expect plan.routes == [[Route { from: 1, rate: 0.25 }], []]
+}
+
+test "a migration that moves nobody makes no route" {
+  var world = two_towns()
+  world.migrations = [
+    Migration { from: "York", to: "Ely", rate: 0.0 },
+    Migration { from: "York", to: "York", rate: 0.9 },
+  ]
+
+  expect world.plan(from_york).routes.all(routes => routes.is_empty())
+}
+
+test "there has to be a sample" { expect two_towns().plan([]) fails :no_samples }
+
+test "a name has to belong to exactly one population" {
+  var world = two_towns()
+  stray = Sample { name: "B", date: 0.0, population: "Bath" }
+  expect world.plan([stray]) fails :unknown_population("Bath")
+
+  (from, to) = each(("Bath", "Ely"), ("Ely", "Bath"))
+  world.migrations.push(Migration { from, to, rate: 0.0 })
+  expect world.plan(from_york) fails :unknown_population("Bath")
+
+  world.populations.push(Population { name: "Ely", size: 1.0 })
+  expect world.plan(from_york) fails :duplicate_population("Ely")
+}
+
+test "a size and a generation have to be finite and positive" {
+  bad = each(0.0, -1.0, F64.infinity(), F64.nan())
+  expect World { ..two_towns(), generation: bad }.plan(from_york) fails :bad_generation
+
+  var world = two_towns()
+  world.populations[0].size = bad
+  expect world.plan(from_york) fails :bad_size("Ely")
+}
+
+test "a rate has to be finite, and can't be negative" {
+  var world = two_towns()
+  world.migrations[0].rate = each(-0.5, F64.infinity(), F64.nan())
+  expect world.plan(from_york) fails :bad_migration_rate("York", "Ely")
+}
+
+test "a sample's date has to be finite" {
+  date = each(F64.infinity(), -F64.infinity(), F64.nan())
+  expect two_towns().plan([Sample { name: "A", date, population: "Ely" }]) fails :bad_sample_date(
+    "A"
+  )
+}
