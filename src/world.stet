@@ -1,6 +1,7 @@
 // What the caller describes, and the checks on it. Dates count forward in any one unit, such as
 // years, and every rate is per that unit.
 
+import ./meeting
 import ./tree { Tip }
 
 pub data World {
@@ -29,6 +30,7 @@ pub type GrowError =
   | bad_size(Text)                  // The population's name.
   | bad_migration_rate(Text, Text)  // The migration's `from` and `to`.
   | bad_sample_date(Text)           // The sample's name.
+  | never_meet(Text, Text)          // Two populations in which lineages could be stranded.
 
 GrowError is Shown {
   fn text(self) -> Text {
@@ -41,6 +43,7 @@ GrowError is Shown {
       :bad_migration_rate(from, to) =>
         "the rate of migration from '{from}' to '{to}' must be finite and at least 0"
       :bad_sample_date(name) => "the date of sample '{name}' isn't finite"
+      :never_meet(a, b) => "lineages in '{a}' and '{b}' can never meet"
     }
   }
 }
@@ -78,7 +81,19 @@ pub fn World.plan(self, samples: [Sample]) -> Plan {
     tips.push(Tip { date: sample.date, population: number_of(sample.population, numbers) })
   }
 
-  Plan { tips, routes }
+  plan = Plan { tips, routes }
+  if plan.find_separated() is some((a, b)) {
+    fail GrowError.never_meet(@populations[min(a, b)].name, @populations[max(a, b)].name)
+  }
+
+  plan
+}
+
+fn Plan.find_separated(self) -> (Size, Size)? {
+  // A lone sample has nobody to meet.
+  if @tips.size < 2 { return none }
+  links = @routes.map(routes => routes.map(route => route.from))
+  meeting.find_separated(links, @tips.map(tip => tip.population))
 }
 
 fn Population.check(self) {

@@ -59,3 +59,21 @@ test "a sample's date has to be finite" {
     "A"
   )
 }
+
+test "populations that can never meet are named" {
+  samples = from_york + [Sample { name: "B", date: 1300.0, population: "Ely" }]
+  var world = two_towns()
+  expect world.plan(samples) succeeds
+
+  world.migrations[0].rate = 0.0
+  expect world.plan(samples) fails :never_meet("Ely", "York")
+}
+
+test "two samples from a colony with two homelands are refused, but one isn't" {
+  var world = two_towns()
+  world.populations.push(Population { name: "Bath", size: 5.0 })
+  world.migrations.push(Migration { from: "Bath", to: "Ely", rate: 0.1 })
+  sample = Sample { name: "A", date: 1400.0, population: "Ely" }
+  expect world.plan([sample, sample]) fails :never_meet("York", "Bath")
+  expect world.plan([sample]) succeeds
+}

@@ -1,0 +1,204 @@
+// Decides, before anything is simulated, whether the samples' lineages are sure to meet.
+//
+// Throughout, `links[p]` lists the populations that a lineage in p can be traced to in one move.
+// Lineages are sure to meet exactly when any two populations that they can get to have a source in
+// common. Otherwise there's some chance that they end up apart for ever.
+
+// Returns two populations that lineages can be traced to, and from which they could never meet. It
+// prefers to name sampled ones.
+pub fn find_separated(links: [List<Size>], sampled: [Size]) -> (Size, Size)? {
+  proved require is_graph(links)
+  require sampled.size >= 1, sampled.all(population => population < links.size)
+
+  claim if result is some((a, b)) {
+    is_reached(links, sampled, a) and is_reached(links, sampled, b) and not can_meet(links, a, b)
+  }
+
+  claim if result is none {
+    every a in 0..links.size {
+      every b in 0..links.size {
+        if is_reached(links, sampled, a) and is_reached(links, sampled, b) { can_meet(links, a, b) }
+      }
+    }
+  }
+
+  var is_visited = List.filled(links.size, false)
+  visited = spread(links, sampled, edit is_visited)
+  back_links = reversed(links)
+  hub = find_dead_end(back_links, visited)
+
+  var leads_to_hub = List.filled(links.size, false)
+  _ = spread(back_links, [hub], edit leads_to_hub)
+  proof reversal_keeps_paths(links, back_links)
+  stray = try visited.first_where(population => not leads_to_hub[population])
+  (hub, stray)
+}
+
+// Returns a visited population that can be got back to from every visited one that it leads to.
+fn find_dead_end(back_links: [List<Size>], visited: [Size]) -> Size {
+  proved require is_graph(back_links)
+  require visited.size >= 1, visited.all(population => population < back_links.size)
+
+  claim visited.has(result)
+  claim every other in visited {
+    if leads_to(back_links, other, result) { leads_to(back_links, result, other) }
+  }
+
+  // Each candidate rules out all that lead to it, so the last one leads to no earlier one.
+  var is_ruled_out = List.filled(back_links.size, false), dead_end = visited[0]
+  for at, population in visited {
+    invariant is_closed(back_links, is_ruled_out) and visited.has(dead_end)
+    invariant every done in visited[..at] { is_ruled_out[done] }
+    invariant every other in 0..back_links.size {
+      if is_ruled_out[other] and leads_to(back_links, other, dead_end) {
+        leads_to(back_links, dead_end, other)
+      }
+    }
+
+    if is_ruled_out[population] { continue }
+    dead_end = population
+    _ = spread(back_links, [population], edit is_ruled_out)
+  }
+
+  dead_end
+}
+
+// Marks the starts and all that they lead to. Returns those that it marked, nearest first.
+fn spread(links: [List<Size>], starts: [Size], edit is_marked: List<Bool>) -> List<Size> {
+  proved require is_graph(links) and is_closed(links, is_marked)
+  require starts.all(start => start < links.size)
+
+  claim is_closed(links, is_marked) and every start in starts { is_marked[start] }
+  claim every p in 0..links.size { is_marked[p] == ((old is_marked)[p] or result.has(p)) }
+  claim every p in result { is_reached(links, starts, p) }
+
+  var found = List<Size>(), next = 0
+  mark(starts, edit is_marked, edit found)
+  while next < found.size {
+    decreases is_marked.count(marked => not marked) + found.size - next
+    invariant is_marked.size == links.size and every start in starts { is_marked[start] }
+    invariant every p in 0..links.size { is_marked[p] == ((old is_marked)[p] or found.has(p)) }
+    invariant every p in found { is_reached(links, starts, p) }
+    invariant every i in 0..next {
+      every source in links[found[i]] { is_marked[source] }
+    }
+
+    mark(links[found[next]], edit is_marked, edit found)
+    next += 1
+  }
+
+  found
+}
+
+fn mark(populations: [Size], edit is_marked: List<Bool>, edit found: List<Size>) {
+  proved require every population in populations { population < is_marked.size }
+
+  claim is_marked.size == (old is_marked).size and (old found).is_prefix_of(found)
+  claim every p in 0..is_marked.size { is_marked[p] == ((old is_marked)[p] or populations.has(p)) }
+  claim every i in (old found).size..found.size { populations.has(found[i]) }
+  claim every p in populations { (old is_marked)[p] or found.has(p) }
+  claim is_marked.count(marked => not marked) + found.size
+    == (old is_marked).count(marked => not marked) + (old found).size
+
+  for population in populations {
+    if is_marked[population] { continue }
+    is_marked[population] = true
+    found.push(population)
+  }
+}
+
+fn reversed(links: [List<Size>]) -> List<List<Size>> {
+  proved require is_graph(links)
+
+  claim is_graph(result) and are_opposite(links, result)
+
+  var back_links = List.filled(links.size, List<Size>())
+  for population, sources in links {
+    invariant back_links.size == links.size and is_graph(back_links)
+    invariant every a in 0..links.size {
+      every b in 0..links.size { back_links[b].has(a) == (a < population and links[a].has(b)) }
+    }
+
+    for at, source in sources {
+      invariant back_links.size == links.size and is_graph(back_links)
+      invariant every a in 0..links.size {
+        every b in 0..links.size {
+          back_links[b].has(a)
+            == ((a < population and links[a].has(b)) or (a == population and sources[..at].has(b)))
+        }
+      }
+
+      back_links[source].push(population)
+    }
+  }
+
+  back_links
+}
+
+pub spec fn is_graph(links: [List<Size>]) -> Bool {
+  every sources in links {
+    every source in sources { source < links.size }
+  }
+}
+
+// Whether there's no way out of a group of populations.
+pub spec fn is_closed(links: [List<Size>], group: [Bool]) -> Bool {
+  group.size == links.size and every p, sources in links {
+    if group[p] {
+      every source in sources { group.get(source) == true }
+    }
+  }
+}
+
+// Whether a lineage in `a` can be traced to `b`, by any number of moves. That's so exactly when no
+// group without a way out holds `a` and leaves out `b`.
+pub spec fn leads_to(links: [List<Size>], a: Int, b: Int) -> Bool {
+  0 <= a < links.size and 0 <= b < links.size and every group: List<Bool> {
+    if is_closed(links, group) and group[a] { group[b] }
+  }
+}
+
+pub spec fn is_reached(links: [List<Size>], starts: [Size], population: Int) -> Bool {
+  any start in starts { leads_to(links, start, population) }
+}
+
+pub spec fn can_meet(links: [List<Size>], a: Int, b: Int) -> Bool {
+  any place in 0..links.size { leads_to(links, a, place) and leads_to(links, b, place) }
+}
+
+spec fn are_opposite(links: [List<Size>], back_links: [List<Size>]) -> Bool {
+  links.size == back_links.size and every a in 0..links.size {
+    every b in 0..links.size { links[a].has(b) == back_links[b].has(a) }
+  }
+}
+
+proof fn reversal_keeps_paths(links: [List<Size>], back_links: [List<Size>]) {
+  require is_graph(links), is_graph(back_links), are_opposite(links, back_links)
+
+  claim every a in 0..links.size {
+    every b in 0..links.size { leads_to(links, a, b) == leads_to(back_links, b, a) }
+  }
+
+  prove every a in 0..links.size {
+    every b in 0..links.size { leads_to(links, a, b) == leads_to(back_links, b, a) }
+  } by {
+    path_reverses(links, back_links, a, b)
+    path_reverses(back_links, links, b, a)
+  }
+}
+
+proof fn path_reverses(links: [List<Size>], back_links: [List<Size>], a: Int, b: Int) {
+  require is_graph(links), is_graph(back_links), are_opposite(links, back_links)
+
+  claim if leads_to(links, a, b) { leads_to(back_links, b, a) }
+
+  if not leads_to(links, a, b) { return }
+  prove every group: List<Bool> {
+    if is_closed(back_links, group) and group[b] { group[a] }
+  } by {
+    // If there's no way into a group, then there's no way out of the rest.
+    rest = group.map(is_in => not is_in)
+    prove is_closed(links, rest)
+    prove if rest[a] { rest[b] }
+  }
+}
