@@ -1,3 +1,27 @@
 // Family trees grown backward, and related sequences with a known history.
 
 pub module
+
+import random { Rng }
+import ./src/growth
+import ./src/tree as trees
+import ./src/world as worlds
+
+pub type World = worlds.World
+pub type Population = worlds.Population
+pub type Migration = worlds.Migration
+pub type Sample = worlds.Sample
+pub type GrowError = worlds.GrowError
+
+pub type Tree = trees.Tree
+pub type Node = trees.Node
+pub type Move = trees.Move
+
+// Traces the samples' lineages back in time, and merges them until one ancestor remains.
+//
+// Time and memory follow the number of samples and of moves between populations. If lineages may
+// move very often before they meet, `max_moves` makes the call give up after that many.
+pub fn grow(world: World, samples: [Sample], edit rng: Rng, max_moves: Size? = none) -> Tree
+    fails GrowError {
+  growth.grow(world, samples, edit rng, max_moves)
+}

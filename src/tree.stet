@@ -33,6 +33,21 @@ pub fn Tree.root(self) -> Size {
   @nodes.size - 1
 }
 
+// The time between a node and its parent. It's 0 for the root.
+pub fn Tree.branch_length(self, node: Size) -> F64 {
+  require node < @nodes.size
+
+  parent = @nodes[node].parent else return 0.0
+  @nodes[node].date - @nodes[parent].date
+}
+
+// The sum of all the branches' lengths.
+pub fn Tree.total_length(self) -> F64 {
+  var total = 0.0
+  for node in 0..@nodes.size { total += @branch_length(node) }
+  total
+}
+
 // Where a node's lineage is once it has been traced back through this many of its moves.
 pub spec fn Node.population_at(self, move_count: Int) -> Int {
   if @moves.get(move_count - 1) is some(move) { move.from } else { @population }

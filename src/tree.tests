@@ -35,3 +35,9 @@ test "a single sample is its own root" {
   forest = Forest.new([Tip { date: 3.0, population: 0 }], 1)
   expect forest.is_complete() and forest.into_tree().root() == 0
 }
+
+test "a branch runs from a node to its parent" {
+  tree = three_sample_tree()
+  expect List.filled_by(5, node => tree.branch_length(node)) == [4.0, 2.0, 3.5, 4.5, 0.0]
+  expect tree.total_length() == 14.0
+}

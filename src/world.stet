@@ -31,6 +31,8 @@ pub type GrowError =
   | bad_migration_rate(Text, Text)  // The migration's `from` and `to`.
   | bad_sample_date(Text)           // The sample's name.
   | never_meet(Text, Text)          // Two populations in which lineages could be stranded.
+  | too_many_moves(Size)            // The caller's `max_moves`.
+  | out_of_range
 
 GrowError is Shown {
   fn text(self) -> Text {
@@ -44,6 +46,8 @@ GrowError is Shown {
         "the rate of migration from '{from}' to '{to}' must be finite and at least 0"
       :bad_sample_date(name) => "the date of sample '{name}' isn't finite"
       :never_meet(a, b) => "lineages in '{a}' and '{b}' can never meet"
+      :too_many_moves(limit) => "the lineages hadn't met after max_moves = {limit} moves"
+      :out_of_range => "the sizes, rates or dates are too extreme for 64-bit floats"
     }
   }
 }
@@ -57,7 +61,7 @@ pub data Plan {
   routes: List<List<Route>>,  // For each population, where its migrants come from.
 }
 
-pub fn World.plan(self, samples: [Sample]) -> Plan {
+internal fn World.plan(self, samples: [Sample]) -> Plan {
   if samples.is_empty() { fail GrowError.no_samples }
   if not is_positive(@generation) { fail GrowError.bad_generation }
   for population in @populations { population.check() }

@@ -1,0 +1,114 @@
+// Traces the samples' lineages back in time until one is left: the structured coalescent. Each
+// merge and move is drawn directly, so the generations in between cost nothing.
+
+import random { Rng }
+import ./tree { Forest, Tree }
+import ./waits
+import ./weights { Weights }
+import ./world { GrowError, Plan, Sample, World }
+
+pub fn grow(world: World, samples: [Sample], edit rng: Rng, max_moves: Size?) -> Tree {
+  plan = world.plan(samples)
+  var forest = Forest.new(plan.tips, world.populations.size)
+  var process = Process.new(world, plan, max_moves)
+  for appointment in schedule(plan) {
+    process.run_until(appointment.date, plan, edit forest, edit rng)
+    forest.go_back_to(appointment.date)
+    match appointment.event {
+      :sample(sample) => {
+        forest.start(sample)
+        process.refresh(plan.tips[sample].population, forest)
+      }
+    }
+  }
+
+  // The lineages are sure to meet, so this only falls short if the date overflows.
+  process.run_until(-F64.infinity(), plan, edit forest, edit rng)
+  if not forest.is_complete() { fail GrowError.out_of_range }
+  tree = forest.into_tree()
+  if not tree.total_length().is_finite() { fail GrowError.out_of_range }
+  tree
+}
+
+// Something that happens at a date that's known beforehand.
+data Appointment { date: F64, event: Event }
+type Event = sample(Size)
+
+// Returns the appointments, latest first.
+fn schedule(plan: Plan) -> List<Appointment> {
+  var appointments = List<Appointment>()
+  for sample, tip in plan.tips {
+    appointments.push(Appointment { date: tip.date, event: :sample(sample) })
+  }
+
+  appointments.sort_by(appointment => -appointment.date)
+  appointments
+}
+
+// The rates of the events that come by chance.
+type Process {
+  generation: F64,
+  sizes: List<F64>,
+  route_rates: List<Weights>,  // For each population, the rate of each route for one lineage.
+  rates: Weights,  // Entry 2p is the rate of merges in population p, and 2p + 1 of moves from it.
+  move_count: Size = 0,
+  max_moves: Size?,
+}
+
+fn Process.new(world: World, plan: Plan, max_moves: Size?) -> Process {
+  Process {
+    generation: world.generation,
+    sizes: world.populations.map(population => population.size),
+    route_rates: plan.routes.map(routes => Weights.of(routes.map(route => route.rate))),
+    rates: Weights.zeros(2 * world.populations.size),
+    max_moves,
+  }
+}
+
+// Draws the events back to the date `end`, or until the tree is complete.
+fn Process.run_until(edit self, end: F64, plan: Plan, edit forest: Forest, edit rng: Rng) {
+  // The waits are added up apart from the date, since a large date could absorb each one of them.
+  start = forest.now
+  var elapsed = 0.0
+  while not forest.is_complete() and @rates.total() != 0.0 {
+    if not @rates.total().is_finite() { fail GrowError.out_of_range }
+    elapsed += waits.draw(@rates.total(), edit rng)
+    date = start - elapsed
+
+    // Waits have no memory, so one that passes the end can be dropped.
+    if not date > end { return }
+    forest.go_back_to(date)
+    choice = @rates.pick(rng.float())
+    if choice % 2 == 0 {
+      @merge_in(choice / 2, edit forest, edit rng)
+    } else {
+      @move_from(choice / 2, plan, edit forest, edit rng)
+    }
+  }
+}
+
+fn Process.merge_in(edit self, population: Size, edit forest: Forest, edit rng: Rng) {
+  count = forest.lineages[population].size
+  slot = rng.below(count)
+  other_slot = (slot + 1 + rng.below(count - 1)) % count
+  forest.merge(population, slot, other_slot)
+  @refresh(population, forest)
+}
+
+fn Process.move_from(edit self, population: Size, plan: Plan, edit forest: Forest, edit rng: Rng) {
+  if @move_count == @max_moves { fail GrowError.too_many_moves(@move_count) }
+  @move_count += 1
+
+  route = plan.routes[population][@route_rates[population].pick(rng.float())]
+  forest.trace_move(route.from, population, rng.below(forest.lineages[population].size))
+  @refresh(population, forest)
+  @refresh(route.from, forest)
+}
+
+// Works out a population's rates again, after its lineages have changed.
+fn Process.refresh(edit self, population: Size, forest: Forest) {
+  count = F64(forest.lineages[population].size)
+  pairs = count * (count - 1.0) / 2.0
+  @rates.set(2 * population, pairs / @sizes[population] / @generation)
+  @rates.set(2 * population + 1, count * @route_rates[population].total())
+}

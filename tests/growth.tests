@@ -1,0 +1,98 @@
+// Trees are compared with what coalescent theory says of them.
+
+import lineage { Migration, Population, Sample, Tree, World }
+import random
+import ./helpers { estimate, islands, root_date, samples_of, village }
+
+fn many_trees(world: World, samples: [Sample]) -> List<Tree> {
+  var rng = random.new(1)
+  List.filled_by(10_000, _ => lineage.grow(world, samples, edit rng))
+}
+
+test "ten samples have the expected height and length" {
+  trees = many_trees(World { ..village(40.0), generation: 25.0 }, samples_of(10, "a", 2000.0))
+  expect estimate(trees.map(tree => 2000.0 - root_date(tree))).fits(2.0 * 1000.0 * 0.9)
+  expect estimate(trees.map(tree => tree.total_length())).fits(2.0 * 1000.0 * 7129.0 / 2520.0)
+}
+
+test "every pair is as likely to merge first" {
+  trees = many_trees(village(1.0), samples_of(4, "a"))
+  for b in 0..4 {
+    for a in 0..b {
+      hits = trees.map(tree => tree.nodes[a].parent == 4 and tree.nodes[b].parent == 4)
+      expect estimate(hits.map(hit => F64(Int(hit)))).fits(1.0 / 6.0)
+    }
+  }
+}
+
+test "an old sample can't merge until its date, whatever the order of the samples" {
+  trees = many_trees(village(100.0), samples_of(1, "a", -50.0) + samples_of(2, "a"))
+  expect trees.all(tree => root_date(tree) <= -50.0)
+  merged_early = trees.map(tree => F64(Int(tree.nodes[3].date > -50.0)))
+  expect estimate(merged_early).fits(1.0 - (-0.5).exp())
+}
+
+test "on two islands, a pair takes 2N to merge, and 1 / 2m more if it starts apart" {
+  world = islands(100.0, 0.005)
+  together = many_trees(world, samples_of(2, "a"))
+  apart = many_trees(world, samples_of(1, "a") + samples_of(1, "b"))
+  expect estimate(together.map(tree => -root_date(tree))).fits(200.0)
+  expect estimate(apart.map(tree => -root_date(tree))).fits(300.0)
+}
+
+test "a colony's lineage goes back to where its migrants came from" {
+  world = World { ..islands(10.0, 0.0), migrations: [Migration { from: "b", to: "a", rate: 0.1 }] }
+  trees = many_trees(world, samples_of(1, "a") + samples_of(1, "b"))
+  expect trees.all(tree => tree.nodes[2].population == 1 and tree.nodes[1].moves.is_empty())
+  expect trees.all(tree => tree.nodes[0].moves.map(move => (move.from, move.to)) == [(1, 0)])
+  expect estimate(trees.map(tree => -tree.nodes[0].moves[0].date)).fits(10.0)
+}
+
+test "a migration that's listed twice has the sum of its rates" {
+  migrations = [0.02, 0.08].map(rate => Migration { from: "b", to: "a", rate })
+  world = World { ..islands(10.0, 0.0), migrations }
+  trees = many_trees(world, samples_of(1, "a") + samples_of(1, "b"))
+  expect estimate(trees.map(tree => -tree.nodes[0].moves[0].date)).fits(10.0)
+}
+
+test "the same random numbers give the same tree" (seed: Int) {
+  samples = samples_of(5, "a") + samples_of(5, "b", -3.0)
+  var rng = random.new(seed), same_rng = random.new(seed)
+  first = lineage.grow(islands(10.0, 0.1), samples, edit rng)
+  expect first == lineage.grow(islands(10.0, 0.1), samples, edit same_rng)
+  expect first != lineage.grow(islands(10.0, 0.1), samples, edit rng)
+}
+
+test "populations that never meet are reported" {
+  var rng = random.new(1)
+  samples = samples_of(3, "a") + samples_of(3, "b")
+  expect lineage.grow(islands(10.0, 0.0), samples, edit rng) fails :never_meet("a", "b")
+}
+
+test "max_moves stops lineages that would wander for ages" {
+  var rng = random.new(1)
+  expect lineage.grow(
+    islands(1e18, 1.0),
+    samples_of(2, "a"),
+    edit rng,
+    max_moves: 1000,
+  ) fails :too_many_moves(1000)
+  expect lineage.grow(village(5.0), samples_of(2, "a"), edit rng, max_moves: 0) succeeds
+}
+
+test "time passes even when each wait is too short to change the date" {
+  var rng = random.new(1)
+  samples = samples_of(2, "a", 1e18) + samples_of(1, "b", 1e18 - 1024.0)
+  expect root_date(lineage.grow(islands(1.0, 1.0), samples, edit rng)) <= 1e18 - 1024.0
+}
+
+test "a rate or a length that overflows is reported" {
+  var rng = random.new(1)
+  expect lineage.grow(village(1e-320), samples_of(2, "a"), edit rng) fails :out_of_range
+
+  vast = World { ..village(1e300), generation: each(1e15, 1e300) }
+  expect lineage.grow(vast, samples_of(2, "a"), edit rng) fails :out_of_range
+
+  far_apart = samples_of(1, "a", 1e308) + samples_of(1, "a", -1e308)
+  expect lineage.grow(village(1.0), far_apart, edit rng) fails :out_of_range
+}

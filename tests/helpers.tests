@@ -1,0 +1,34 @@
+import lineage { Migration, Population, Sample, Tree, World }
+
+// Samples that share a date and a population.
+pub fn samples_of(count: Size, population: Str, date: F64 = 0.0) -> List<Sample> {
+  List.filled_by(count, i => Sample { name: "{population}{i}", date, population })
+}
+
+// A world with one population, "a".
+pub fn village(size: F64) -> World { World { populations: [Population { name: "a", size }] } }
+
+// Populations "a" and "b", which exchange migrants equally.
+pub fn islands(size: F64, rate: F64) -> World {
+  World {
+    populations: [Population { name: "a", size }, Population { name: "b", size }],
+    migrations: [Migration { from: "a", to: "b", rate }, Migration { from: "b", to: "a", rate }],
+  }
+}
+
+pub fn root_date(tree: Tree) -> F64 { tree.nodes[tree.root()].date }
+
+// The mean of some draws, and the variance of that mean.
+pub data Estimate { mean: F64, variance: F64 }
+
+pub fn estimate(draws: [F64]) -> Estimate {
+  count = F64(draws.size)
+  mean = draws.sum() / count
+  Estimate { mean, variance: draws.sum(x => (x - mean).powi(2)) / (count - 1.0) / count }
+}
+
+// Whether this is within four standard errors of a value. The tests' seeds are fixed, so they pass
+// or fail in the same way on every run.
+pub fn Estimate.fits(self, expected: F64) -> Bool {
+  (@mean - expected).abs() <= 4.0 * @variance.sqrt()
+}
