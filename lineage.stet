@@ -4,11 +4,13 @@ pub module
 
 import random { Rng }
 import ./src/growth
+import ./src/sizes
 import ./src/tree as trees
 import ./src/world as worlds
 
 pub type World = worlds.World
 pub type Population = worlds.Population
+pub type Resize = sizes.Resize
 pub type Migration = worlds.Migration
 pub type Sample = worlds.Sample
 pub type GrowError = worlds.GrowError

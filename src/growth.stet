@@ -2,6 +2,7 @@
 // merge and move is drawn directly, so the generations in between cost nothing.
 
 import random { Rng }
+import ./sizes { Period }
 import ./tree { Forest, Tree }
 import ./waits
 import ./weights { Weights }
@@ -19,6 +20,10 @@ pub fn grow(world: World, samples: [Sample], edit rng: Rng, max_moves: Size?) ->
         forest.start(sample)
         process.refresh(plan.tips[sample].population, forest)
       }
+      :period(population, period) => {
+        process.periods[population] = period
+        process.refresh(population, forest)
+      }
     }
   }
 
@@ -32,13 +37,23 @@ pub fn grow(world: World, samples: [Sample], edit rng: Rng, max_moves: Size?) ->
 
 // Something that happens at a date that's known beforehand.
 data Appointment { date: F64, event: Event }
-type Event = sample(Size)
+
+type Event =
+  | sample(Size)
+  | period(Size, Period)  // Going back, a population enters this period.
 
 // Returns the appointments, latest first.
 fn schedule(plan: Plan) -> List<Appointment> {
   var appointments = List<Appointment>()
   for sample, tip in plan.tips {
     appointments.push(Appointment { date: tip.date, event: :sample(sample) })
+  }
+
+  // Each population starts out in its last period.
+  for population, periods in plan.periods {
+    for period in periods[..periods.size - 1] {
+      appointments.push(Appointment { date: period.end, event: :period(population, period) })
+    }
   }
 
   appointments.sort_by(appointment => -appointment.date)
@@ -48,7 +63,7 @@ fn schedule(plan: Plan) -> List<Appointment> {
 // The rates of the events that come by chance.
 type Process {
   generation: F64,
-  sizes: List<F64>,
+  periods: List<Period>,  // For each population, the period that it's in now.
   route_rates: List<Weights>,  // For each population, the rate of each route for one lineage.
   rates: Weights,  // Entry 2p is the rate of merges in population p, and 2p + 1 of moves from it.
   move_count: Size = 0,
@@ -58,7 +73,7 @@ type Process {
 fn Process.new(world: World, plan: Plan, max_moves: Size?) -> Process {
   Process {
     generation: world.generation,
-    sizes: world.populations.map(population => population.size),
+    periods: plan.periods.map(periods => periods[periods.size - 1]),
     route_rates: plan.routes.map(routes => Weights.of(routes.map(route => route.rate))),
     rates: Weights.zeros(2 * world.populations.size),
     max_moves,
@@ -88,6 +103,11 @@ fn Process.run_until(edit self, end: F64, plan: Plan, edit forest: Forest, edit 
 }
 
 fn Process.merge_in(edit self, population: Size, edit forest: Forest, edit rng: Rng) {
+  // The merge was proposed at the rate for the period's smallest size. Keeping just this share of
+  // the proposals gives exactly the rate for the size at this date.
+  period = @periods[population]
+  if not rng.chance(period.smallest_size() / period.size_at(forest.now)) { return }
+
   count = forest.lineages[population].size
   slot = rng.below(count)
   other_slot = (slot + 1 + rng.below(count - 1)) % count
@@ -105,10 +125,10 @@ fn Process.move_from(edit self, population: Size, plan: Plan, edit forest: Fores
   @refresh(route.from, forest)
 }
 
-// Works out a population's rates again, after its lineages have changed.
+// Works out a population's rates again, after its lineages or its period have changed.
 fn Process.refresh(edit self, population: Size, forest: Forest) {
   count = F64(forest.lineages[population].size)
   pairs = count * (count - 1.0) / 2.0
-  @rates.set(2 * population, pairs / @sizes[population] / @generation)
+  @rates.set(2 * population, pairs / @periods[population].smallest_size() / @generation)
   @rates.set(2 * population + 1, count * @route_rates[population].total())
 }

@@ -2,6 +2,7 @@
 // years, and every rate is per that unit.
 
 import ./meeting
+import ./sizes { Period, Resize }
 import ./tree { Tip }
 
 pub data World {
@@ -12,8 +13,12 @@ pub data World {
   generation: F64 = 1.0,
 }
 
-// The size counts the copies of the sequence that can be parents, so it's 2N for N diploids.
-pub data Population { name: Text, size: F64 }
+pub data Population {
+  name: Text,
+  // The size before any resize. It counts copies of the sequence, so it's 2N for N diploids.
+  size: F64,
+  resizes: List<Resize> = [],  // Earliest first.
+}
 
 // Forward in time, the share of `to` that's replaced by migrants from `from` in a unit of time. So
 // a lineage in `to` is traced back to `from` at this rate. It's one-way.
@@ -28,6 +33,7 @@ pub type GrowError =
   | duplicate_population(Text)
   | unknown_population(Text)
   | bad_size(Text)                  // The population's name.
+  | bad_resize(Text, Size)          // The population's name, and a position in its resizes.
   | bad_migration_rate(Text, Text)  // The migration's `from` and `to`.
   | bad_sample_date(Text)           // The sample's name.
   | never_meet(Text, Text)          // Two populations in which lineages could be stranded.
@@ -41,7 +47,9 @@ GrowError is Shown {
       :bad_generation => "the length of a generation must be finite and above 0"
       :duplicate_population(name) => "two populations are named '{name}'"
       :unknown_population(name) => "no population is named '{name}'"
-      :bad_size(name) => "the size of '{name}' must be finite and above 0"
+      :bad_size(name) => "each size of '{name}' must be finite and above 0"
+      :bad_resize(name, index) =>
+        "resize {index} of '{name}' needs finite dates that are in order with the others"
       :bad_migration_rate(from, to) =>
         "the rate of migration from '{from}' to '{to}' must be finite and at least 0"
       :bad_sample_date(name) => "the date of sample '{name}' isn't finite"
@@ -58,7 +66,8 @@ pub data Route { from: Size, rate: F64 }
 // The checked input, with a number in place of each population's name.
 pub data Plan {
   tips: List<Tip>,
-  routes: List<List<Route>>,  // For each population, where its migrants come from.
+  routes: List<List<Route>>,    // For each population, where its migrants come from.
+  periods: List<List<Period>>,  // For each population, its sizes.
 }
 
 internal fn World.plan(self, samples: [Sample]) -> Plan {
@@ -85,7 +94,8 @@ internal fn World.plan(self, samples: [Sample]) -> Plan {
     tips.push(Tip { date: sample.date, population: number_of(sample.population, numbers) })
   }
 
-  plan = Plan { tips, routes }
+  periods = @populations.map(population => sizes.periods(population.size, population.resizes))
+  plan = Plan { tips, routes, periods }
   if plan.find_separated() is some((a, b)) {
     fail GrowError.never_meet(@populations[min(a, b)].name, @populations[max(a, b)].name)
   }
@@ -102,6 +112,17 @@ fn Plan.find_separated(self) -> (Size, Size)? {
 
 fn Population.check(self) {
   if not is_positive(@size) { fail GrowError.bad_size(@name) }
+
+  var previous_date = -F64.infinity()
+  for index, resize in @resizes {
+    if not is_positive(resize.size) { fail GrowError.bad_size(@name) }
+    start = resize.start()
+    if not (previous_date <= start <= resize.date and (resize.date - start).is_finite()) {
+      fail GrowError.bad_resize(@name, index)
+    }
+
+    previous_date = resize.date
+  }
 }
 
 fn World.population_numbers(self) -> Map<Text, Size> {

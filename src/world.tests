@@ -47,6 +47,27 @@ test "a size and a generation have to be finite and positive" {
   expect world.plan(from_york) fails :bad_size("Ely")
 }
 
+test "a resize needs a valid size, and dates that are finite and in order" {
+  var world = two_towns()
+  first = Resize { since: 1000.0, date: 1100.0, size: 5.0 }
+  world.populations[1].resizes = [first, Resize { since: 1100.0, date: 1100.0, size: 6.0 }]
+  expect world.plan(from_york) succeeds
+
+  (since, date) = each(
+    (1050.0, 1200.0),
+    (900.0, 950.0),
+    (1300.0, 1200.0),
+    (1200.0, F64.infinity()),
+    (F64.nan(), 1200.0),
+  )
+
+  world.populations[1].resizes = [first, Resize { since, date, size: 6.0 }]
+  expect world.plan(from_york) fails :bad_resize("York", 1)
+
+  world.populations[1].resizes = [Resize { date: 1200.0, size: 0.0 }]
+  expect world.plan(from_york) fails :bad_size("York")
+}
+
 test "a rate has to be finite, and can't be negative" {
   var world = two_towns()
   world.migrations[0].rate = each(-0.5, F64.infinity(), F64.nan())

@@ -1,6 +1,6 @@
 // Trees are compared with what coalescent theory says of them.
 
-import lineage { Migration, Population, Sample, Tree, World }
+import lineage { Migration, Population, Resize, Sample, Tree, World }
 import random
 import ./helpers { estimate, islands, root_date, samples_of, village }
 
@@ -95,4 +95,36 @@ test "a rate or a length that overflows is reported" {
 
   far_apart = samples_of(1, "a", 1e308) + samples_of(1, "a", -1e308)
   expect lineage.grow(village(1.0), far_apart, edit rng) fails :out_of_range
+}
+
+fn resized_village(size: F64, resizes: [Resize]) -> World {
+  World { populations: [Population { name: "a", size, resizes }] }
+}
+
+// Expects a pair sampled at date 0 to be still apart after each time with probability e^-hazard.
+fn expect_hazards(world: World, hazards: [(F64, F64)]) {
+  trees = many_trees(world, samples_of(2, "a"))
+  for (time, hazard) in hazards {
+    expect estimate(trees.map(tree => F64(Int(root_date(tree) < -time)))).fits((-hazard).exp())
+  }
+}
+
+test "a bottleneck hurries merges only while it lasts" {
+  resizes = [Resize { date: -60.0, size: 10.0 }, Resize { date: -50.0, size: 200.0 }]
+  world = resized_village(100.0, resizes)
+  expect_hazards(world, [(50.0, 0.25), (55.0, 0.75), (60.0, 1.25), (160.0, 2.25)])
+}
+
+test "merges follow exponential growth and decline" {
+  (past, present) = each((20.0, 2000.0), (2000.0, 20.0), (100.0, 190.0))
+  world = resized_village(past, [Resize { since: -100.0, date: 0.0, size: present }])
+  growth = (present / past).ln() / 100.0
+  times = [10.0, 40.0, 70.0, 100.0]
+  expect_hazards(world, times.map(time => (time, (growth * time).expm1() / growth / present)))
+}
+
+test "samples can be taken partway through a change, and later changes don't matter" {
+  resizes = [Resize { since: -100.0, date: 100.0, size: 1000.0 }, Resize { date: 200.0, size: 1.0 }]
+  growth = (10.0).ln() / 100.0
+  expect_hazards(resized_village(10.0, resizes), [(50.0, (growth * 50.0).expm1() / growth / 100.0)])
 }
