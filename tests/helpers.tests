@@ -27,6 +27,10 @@ pub fn estimate(draws: [F64]) -> Estimate {
   Estimate { mean, variance: draws.sum(x => (x - mean).powi(2)) / (count - 1.0) / count }
 }
 
+pub fn Estimate.minus(self, other: Estimate) -> Estimate {
+  Estimate { mean: @mean - other.mean, variance: @variance + other.variance }
+}
+
 // Whether this is within four standard errors of a value. The tests' seeds are fixed, so they pass
 // or fail in the same way on every run.
 pub fn Estimate.fits(self, expected: F64) -> Bool {
