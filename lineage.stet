@@ -25,5 +25,19 @@ pub type Move = trees.Move
 // move very often before they meet, `max_moves` makes the call give up after that many.
 pub fn grow(world: World, samples: [Sample], edit rng: Rng, max_moves: Size? = none) -> Tree
     fails GrowError {
-  growth.grow(world, samples, edit rng, max_moves)
+  // The leaves are the caller's samples, in order. Tree's own claims cover its shape.
+  claim if succeeds {
+    result.sample_count == samples.size and every i, sample in samples {
+      world.places(sample, result.nodes[i].date, result.nodes[i].population)
+    }
+  }
+
+  // No lineage gets to a population by a way that the caller didn't give.
+  claim if succeeds {
+    every node in result.nodes {
+      every move in node.moves { world.has_migration(move.from, move.to) }
+    }
+  }
+
+  growth.grow(worlds.make_plan(world, samples), edit rng, max_moves)
 }

@@ -45,14 +45,15 @@ pub fn Forest.new(tips: [Tip], population_count: Size) -> Forest {
 pub fn Forest.is_complete(self) -> Bool { @nodes.size == 2 * @sample_count - 1 }
 
 pub fn Forest.go_back_to(edit self, date: F64) {
-  require date <= @now
+  proved require date <= @now
 
   @now = date
 }
 
 // Starts to trace a sample's lineage.
 pub fn Forest.start(edit self, sample: Size) {
-  require sample < @nodes.size and not @is_traced[sample] and @now <= @nodes[sample].date
+  require sample < @nodes.size and not @is_traced[sample]
+  proved require @now <= @nodes[sample].date
 
   @is_traced[sample] = true
   @lineages[@nodes[sample].population].push(sample)
@@ -83,6 +84,11 @@ pub fn Forest.merge(edit self, population: Size, slot: Size, other_slot: Size) {
 pub fn Forest.into_tree(take self) -> Tree {
   require @is_complete()
 
+  claim identical(result.nodes, old @nodes) and result.sample_count == old @sample_count
+
+  // Just one node has no parent, and the last has none, since a parent comes after its child.
+  prove @nodes[@nodes.size - 1].parent is none
+  prove @nodes[..@nodes.size - 1].count(node => node.parent is none) == 0
   Tree { sample_count: @sample_count, nodes: take @nodes }
 }
 

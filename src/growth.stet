@@ -6,13 +6,22 @@ import ./sizes { Period }
 import ./tree { Forest, Tree }
 import ./waits
 import ./weights { Weights }
-import ./world { GrowError, Plan, Sample, World }
+import ./world { GrowError, Plan }
 
-pub fn grow(world: World, samples: [Sample], edit rng: Rng, max_moves: Size?) -> Tree {
-  plan = world.plan(samples)
-  var forest = Forest.new(plan.tips, world.populations.size)
-  var process = Process.new(world, plan, max_moves)
-  for appointment in schedule(plan) {
+pub fn grow(plan: Plan, edit rng: Rng, max_moves: Size?) -> Tree {
+  proved require plan.has_valid_dates()
+
+  claim if succeeds {
+    result.sample_count == plan.tips.size and plan.is_followed_by(result.nodes)
+  }
+
+  var forest = Forest.new(plan.tips, plan.routes.size)
+  var process = Process.new(plan, max_moves)
+  appointments = schedule(plan)
+  for at, appointment in appointments {
+    invariant forest.sample_count == plan.tips.size and plan.is_followed_by(forest.nodes)
+    invariant at == appointments.size or appointments[at].date <= forest.now
+
     process.run_until(appointment.date, plan, edit forest, edit rng)
     forest.go_back_to(appointment.date)
     match appointment.event {
@@ -44,6 +53,11 @@ type Event =
 
 // Returns the appointments, latest first.
 fn schedule(plan: Plan) -> List<Appointment> {
+  proved require plan.has_valid_dates()
+
+  claim every i in 1..result.size { result[i].date <= result[i - 1].date }
+  claim every appointment in result { appointment.is_from(plan) }
+
   var appointments = List<Appointment>()
   for sample, tip in plan.tips {
     appointments.push(Appointment { date: tip.date, event: :sample(sample) })
@@ -70,22 +84,31 @@ type Process {
   max_moves: Size?,
 }
 
-fn Process.new(world: World, plan: Plan, max_moves: Size?) -> Process {
+fn Process.new(plan: Plan, max_moves: Size?) -> Process {
   Process {
-    generation: world.generation,
+    generation: plan.generation,
     periods: plan.periods.map(periods => periods[periods.size - 1]),
     route_rates: plan.routes.map(routes => Weights.of(routes.map(route => route.rate))),
-    rates: Weights.zeros(2 * world.populations.size),
+    rates: Weights.zeros(2 * plan.routes.size),
     max_moves,
   }
 }
 
 // Draws the events back to the date `end`, or until the tree is complete.
 fn Process.run_until(edit self, end: F64, plan: Plan, edit forest: Forest, edit rng: Rng) {
+  proved require end <= forest.now and plan.is_followed_by(forest.nodes)
+
+  claim end <= forest.now and plan.is_followed_by(forest.nodes)
+  claim forest.sample_count == (old forest).sample_count
+
   // The waits are added up apart from the date, since a large date could absorb each one of them.
   start = forest.now
   var elapsed = 0.0
   while not forest.is_complete() and @rates.total() != 0.0 {
+    invariant end <= forest.now and plan.is_followed_by(forest.nodes)
+    invariant forest.sample_count == (old forest).sample_count
+    invariant elapsed >= 0.0 and forest.now == start - elapsed
+
     if not @rates.total().is_finite() { fail GrowError.out_of_range }
     elapsed += waits.draw(@rates.total(), edit rng)
     date = start - elapsed
@@ -131,4 +154,9 @@ fn Process.refresh(edit self, population: Size, forest: Forest) {
   pairs = count * (count - 1.0) / 2.0
   @rates.set(2 * population, pairs / @periods[population].smallest_size() / @generation)
   @rates.set(2 * population + 1, count * @route_rates[population].total())
+}
+
+spec fn Appointment.is_from(self, plan: Plan) -> Bool {
+  not @date.is_nan()
+    and if @event is :sample(sample) { sample < plan.tips.size and @date == plan.tips[sample].date }
 }

@@ -20,6 +20,8 @@ pub fn Period.size_at(self, date: F64) -> F64 {
 
 // Cuts all of time into periods, earliest first. The resizes have to be valid and in order.
 pub fn periods(first_size: F64, resizes: [Resize]) -> List<Period> {
+  claim every period in result { period.start < period.end }
+
   var all = List<Period>(), size = first_size, start = -F64.infinity()
   for resize in resizes {
     all.push(steady(start, resize.start(), size))

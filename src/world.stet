@@ -3,7 +3,7 @@
 
 import ./meeting
 import ./sizes { Period, Resize }
-import ./tree { Tip }
+import ./tree { Node, Tip }
 
 pub data World {
   populations: List<Population>,
@@ -68,16 +68,21 @@ pub data Plan {
   tips: List<Tip>,
   routes: List<List<Route>>,    // For each population, where its migrants come from.
   periods: List<List<Period>>,  // For each population, its sizes.
+  generation: F64,
 }
 
-internal fn World.plan(self, samples: [Sample]) -> Plan {
-  if samples.is_empty() { fail GrowError.no_samples }
-  if not is_positive(@generation) { fail GrowError.bad_generation }
-  for population in @populations { population.check() }
+pub fn make_plan(world: World, samples: [Sample]) -> Plan {
+  claim if succeeds { result.is_for(world, samples) and result.has_valid_dates() }
 
-  numbers = @population_numbers()
-  var routes = List.filled(@populations.size, List<Route>())
-  for migration in @migrations {
+  if samples.is_empty() { fail GrowError.no_samples }
+  if not is_positive(world.generation) { fail GrowError.bad_generation }
+  for population in world.populations { population.check() }
+
+  numbers = world.population_numbers()
+  var routes = List.filled(world.populations.size, List<Route>())
+  for migration in world.migrations {
+    invariant routes.size == world.populations.size and world.has_routes(routes)
+
     from = number_of(migration.from, numbers)
     to = number_of(migration.to, numbers)
     if not (migration.rate == 0.0 or is_positive(migration.rate)) {
@@ -89,21 +94,29 @@ internal fn World.plan(self, samples: [Sample]) -> Plan {
   }
 
   var tips = List<Tip>()
-  for sample in samples {
+  for at, sample in samples {
+    invariant every tip in tips { tip.date.is_finite() }
+    invariant tips.size == at
+      and every i, tip in tips { world.places(samples[i], tip.date, tip.population) }
+
     if not sample.date.is_finite() { fail GrowError.bad_sample_date(sample.name) }
     tips.push(Tip { date: sample.date, population: number_of(sample.population, numbers) })
   }
 
-  periods = @populations.map(population => sizes.periods(population.size, population.resizes))
-  plan = Plan { tips, routes, periods }
+  periods = world.populations.map(population => sizes.periods(population.size, population.resizes))
+  plan = Plan { tips, routes, periods, generation: world.generation }
   if plan.find_separated() is some((a, b)) {
-    fail GrowError.never_meet(@populations[min(a, b)].name, @populations[max(a, b)].name)
+    fail GrowError.never_meet(world.populations[min(a, b)].name, world.populations[max(a, b)].name)
   }
 
   plan
 }
 
 fn Plan.find_separated(self) -> (Size, Size)? {
+  proved require every routes in @routes {
+    every route in routes { route.from < @routes.size }
+  }
+
   // A lone sample has nobody to meet.
   if @tips.size < 2 { return none }
   links = @routes.map(routes => routes.map(route => route.from))
@@ -126,6 +139,10 @@ fn Population.check(self) {
 }
 
 fn World.population_numbers(self) -> Map<Text, Size> {
+  claim if succeeds {
+    every name, number in result { @is_named(number, name) }
+  }
+
   var numbers = Map<Text, Size>()
   for number, population in @populations {
     if numbers.has(population.name) { fail GrowError.duplicate_population(population.name) }
@@ -140,3 +157,52 @@ fn number_of(name: Str, numbers: Map<Text, Size>) -> Size {
 }
 
 fn is_positive(number: F64) -> Bool { number > 0.0 and number.is_finite() }
+
+pub spec fn World.is_named(self, population: Int, name: Str) -> Bool {
+  0 <= population < @populations.size and @populations[population].name == name
+}
+
+// Whether these are the sample's date and the number of its population.
+pub spec fn World.places(self, sample: Sample, date: F64, population: Int) -> Bool {
+  date == sample.date and @is_named(population, sample.population)
+}
+
+// Whether the caller gave a migration between these populations, in this direction.
+pub spec fn World.has_migration(self, from: Int, to: Int) -> Bool {
+  any migration in @migrations {
+    migration.rate > 0.0 and @is_named(from, migration.from) and @is_named(to, migration.to)
+  }
+}
+
+internal spec fn World.has_routes(self, routes: [List<Route>]) -> Bool {
+  every to, sources in routes {
+    every route in sources { @has_migration(route.from, to) }
+  }
+}
+
+pub spec fn Plan.is_for(self, world: World, samples: [Sample]) -> Bool {
+  @tips.size == samples.size
+    and (every i, tip in @tips { world.places(samples[i], tip.date, tip.population) })
+    and world.has_routes(@routes)
+}
+
+// Whether the nodes begin with the plan's samples, and have moved only by its routes.
+pub spec fn Plan.is_followed_by(self, nodes: [Node]) -> Bool {
+  nodes.size >= @tips.size
+    and (every i, tip in @tips {
+      nodes[i].date == tip.date and nodes[i].population == tip.population
+    })
+    and every node in nodes {
+      every move in node.moves { @has_route(move.from, move.to) }
+    }
+}
+
+pub spec fn Plan.has_route(self, from: Int, to: Int) -> Bool {
+  0 <= to < @routes.size and any route in @routes[to] { route.from == from }
+}
+
+pub spec fn Plan.has_valid_dates(self) -> Bool {
+  (every tip in @tips { tip.date.is_finite() }) and every periods in @periods {
+    every period in periods { period.start < period.end }
+  }
+}
