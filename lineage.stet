@@ -4,6 +4,7 @@ pub module
 
 import random { Rng }
 import ./src/growth
+import ./src/history
 import ./src/sizes
 import ./src/tree as trees
 import ./src/world as worlds
@@ -18,6 +19,10 @@ pub type GrowError = worlds.GrowError
 pub type Tree = trees.Tree
 pub type Node = trees.Node
 pub type Move = trees.Move
+
+pub type History<Symbol: Owned + Copy + Equal> = history.History<Symbol>
+pub type Change<Symbol: Owned> = history.Change<Symbol>
+pub type EvolveError = history.EvolveError
 
 // Traces the samples' lineages back in time, and merges them until one ancestor remains.
 //
@@ -40,4 +45,23 @@ pub fn grow(world: World, samples: [Sample], edit rng: Rng, max_moves: Size? = n
   }
 
   growth.grow(worlds.make_plan(world, samples), edit rng, max_moves)
+}
+
+// Gives the root the original sequence, and scatters changes down the branches.
+//
+// Each position gets `rate` chances to change in a unit of time, on average. At each chance,
+// `replacement` is given the symbol that's there and returns the next one. If it returns the same
+// symbol, nothing changes and nothing is recorded, so some symbols can be more stable than others.
+pub fn evolve_with<Symbol: Owned + Copy + Equal>(
+  take tree: Tree,
+  original: [Symbol],
+  rate: F64,
+  edit rng: Rng,
+  replacement: fn(Symbol, edit Rng) -> Symbol,
+) -> History<Symbol> fails EvolveError {
+  claim if succeeds {
+    identical(result.tree, old tree) and identical(result.sequences[result.tree.root()], original)
+  }
+
+  history.scatter(tree, original, rate, edit rng, replacement)
 }

@@ -1,0 +1,160 @@
+// Passes changes forward down a tree, and keeps every node's sequence.
+
+import random { Rng }
+import ./tree { Tree }
+import ./waits
+
+// One symbol was replaced by another, on the branch between node `branch` and its parent.
+pub data Change<Symbol: Owned> { branch: Size, date: F64, position: Size, from: Symbol, to: Symbol }
+
+// Both lists have an item for each node of the tree, so they begin with the samples.
+pub type History<Symbol: Owned + Copy + Equal> {
+  pub readonly tree: Tree,
+  pub readonly sequences: List<List<Symbol>>,
+  pub readonly changes: List<List<Change<Symbol>>>,  // Those on each branch, earliest first.
+}
+  claim @sequences.size == @tree.nodes.size and @changes.size == @tree.nodes.size
+  claim @changes[@changes.size - 1].is_empty()
+  claim every node in 0..@tree.nodes.size { is_inherited(@tree, @sequences, @changes, node) }
+
+// Why no sequences were made.
+pub type EvolveError = bad_rate | too_many_changes
+
+EvolveError is Shown {
+  fn text(self) -> Text {
+    match self {
+      :bad_rate => "the rate of change must be finite and at least 0"
+      :too_many_changes => "this rate, sequence and tree would give more changes than a list holds"
+    }
+  }
+}
+
+const longest_list = 1 << 48
+
+pub fn scatter<Symbol: Owned + Copy + Equal>(
+  take tree: Tree,
+  original: [Symbol],
+  rate: F64,
+  edit rng: Rng,
+  replacement: fn(Symbol, edit Rng) -> Symbol,
+) -> History<Symbol> {
+  claim if succeeds {
+    identical(result.tree, old tree) and identical(result.sequences[result.tree.root()], original)
+  }
+
+  if not (rate >= 0.0 and rate.is_finite()) { fail EvolveError.bad_rate }
+  sequence_rate = rate * F64(original.size)
+  if not sequence_rate * tree.total_length() <= F64(longest_list) {
+    fail EvolveError.too_many_changes
+  }
+
+  var sequences = List.filled(tree.nodes.size, List<Symbol>())
+  var changes = List.filled(tree.nodes.size, List<Change<Symbol>>())
+  sequences[tree.root()] = original
+
+  // A parent comes after its children, so this order reaches it first.
+  for node in reverse 0..tree.root() {
+    invariant sequences.size == tree.nodes.size and changes.size == tree.nodes.size
+    invariant identical(sequences[tree.root()], original) and changes[tree.root()].is_empty()
+    invariant every done in node..tree.nodes.size { is_inherited(tree, sequences, changes, done) }
+
+    parent = tree.nodes[node].parent else panic("only the root has no parent")
+    branch = Branch { node, start: tree.nodes[parent].date, end: tree.nodes[node].date }
+    var sequence = copy sequences[parent]
+    changes[node] = mutate(edit sequence, branch, sequence_rate, edit rng, replacement)
+    sequences[node] = sequence
+  }
+
+  History { tree, sequences, changes }
+}
+
+data Branch { node: Size, start: F64, end: F64 }
+
+// Takes a sequence down one branch, and returns the changes that it underwent.
+fn mutate<Symbol: Owned + Copy + Equal>(
+  edit sequence: List<Symbol>,
+  branch: Branch,
+  sequence_rate: F64,
+  edit rng: Rng,
+  replacement: fn(Symbol, edit Rng) -> Symbol,
+) -> List<Change<Symbol>> {
+  proved require branch.start.is_finite()
+
+  claim are_on(result, branch.node, branch.start, branch.end)
+  claim can_apply(old sequence, result) and identical(applied(old sequence, result), sequence)
+
+  var changes = List<Change<Symbol>>(), elapsed = 0.0
+  if sequence_rate == 0.0 { return changes }
+  loop {
+    invariant elapsed >= 0.0
+    invariant are_on(changes, branch.node, branch.start, branch.end)
+    invariant changes.is_empty() or changes[changes.size - 1].date <= branch.start + elapsed
+    invariant can_apply(old sequence, changes)
+    invariant identical(applied(old sequence, changes), sequence)
+
+    elapsed += waits.draw(sequence_rate, edit rng)
+    date = branch.start + elapsed
+    if not date < branch.end { return changes }
+    prove branch.start <= date
+    prove changes.is_empty() or changes[changes.size - 1].date <= date
+
+    position = rng.below(sequence.size)
+    to = replacement(sequence[position], edit rng)
+    if to == sequence[position] { continue }
+    changes.push(Change { branch: branch.node, date, position, from: sequence[position], to })
+    sequence[position] = to
+  }
+}
+
+// The sequence after each change in turn has put its new symbol at its position.
+pub spec fn applied<Symbol: Owned + Copy>(
+  sequence: [Symbol],
+  changes: [Change<Symbol>],
+) -> [Symbol] {
+  claim result.size == sequence.size
+
+  last = changes.last() else return sequence
+  earlier = applied(sequence, changes[..changes.size - 1])
+  if last.position < earlier.size { earlier.with_item_at(last.position, last.to) } else { earlier }
+}
+
+// Whether each change in turn finds its old symbol at its position, and has a different new one.
+pub spec fn can_apply<Symbol: Owned + Copy + Equal>(
+  sequence: [Symbol],
+  changes: [Change<Symbol>],
+) -> Bool {
+  last = changes.last() else return true
+  earlier = changes[..changes.size - 1]
+  can_apply(sequence, earlier)
+    and last.position < sequence.size
+    and identical(applied(sequence, earlier)[last.position], last.from)
+    and last.to != last.from
+}
+
+// Whether the changes name this branch, and fall in order between its dates.
+pub spec fn are_on<Symbol: Owned + Copy>(
+  changes: [Change<Symbol>],
+  node: Int,
+  start: F64,
+  end: F64,
+) -> Bool {
+  (every change in changes { change.branch == node and start <= change.date < end })
+    and every i in 1..changes.size { changes[i - 1].date <= changes[i].date }
+}
+
+// Whether a node's sequence is its parent's, with the changes on its branch.
+pub spec fn is_inherited<Symbol: Owned + Copy + Equal>(
+  tree: Tree,
+  sequences: [List<Symbol>],
+  changes: [List<Change<Symbol>>],
+  node: Int,
+) -> Bool {
+  0 <= node < tree.nodes.size
+    and sequences.size == tree.nodes.size
+    and changes.size == tree.nodes.size
+    and if tree.nodes[node].parent is some(parent) {
+      are_on(changes[node], node, tree.nodes[parent].date, tree.nodes[node].date)
+        and can_apply(sequences[parent], changes[node])
+        and identical(applied(sequences[parent], changes[node]), sequences[node])
+    }
+}

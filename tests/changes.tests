@@ -1,0 +1,67 @@
+import lineage { Tree }
+import random
+import ./helpers { estimate, islands, samples_of, village }
+
+fn small_tree(seed: Int) -> Tree {
+  var rng = random.new(seed)
+  lineage.grow(islands(5.0, 0.2), samples_of(4, "a") + samples_of(3, "b", -4.0), edit rng)
+}
+
+test "each branch and each position gets its share of the changes" {
+  tree = small_tree(1)
+  var rng = random.new(2)
+  histories = List.filled_by(
+    2000,
+    _ => lineage.evolve_with(tree, [0, 0, 0], 0.1, edit rng, (n, edit _) => n + 1),
+  )
+  for node in 0..tree.nodes.size {
+    counts = histories.map(history => F64(history.changes[node].size))
+    expect estimate(counts).fits(3.0 * 0.1 * tree.branch_length(node))
+  }
+
+  // Each symbol counts the changes between the root and its sample.
+  depth = tree.nodes[0].date - tree.nodes[tree.root()].date
+  for position in 0..3 {
+    expect estimate(histories.map(history => F64(history.sequences[0][position]))).fits(0.1 * depth)
+  }
+}
+
+test "a symbol that's replaced by itself hasn't changed" {
+  var rng = random.new(1)
+  words: List<Text> = ["the", "sea", "the", "sky"]
+  history = lineage.evolve_with(small_tree(1), words, 10.0, edit rng, (word, edit _) => {
+    if word == "sea" { "see" } else { word }
+  })
+
+  expect history.sequences[0] == ["the", "see", "the", "sky"]
+  expect history.changes.all(changes => changes.all(change => change.position == 1))
+}
+
+test "nothing changes at a rate of 0, in an empty sequence, or for a lone sample" {
+  var rng = random.new(1)
+  lone = lineage.grow(village(5.0), samples_of(1, "a"), edit rng)
+  ones: List<Int> = [1, 1]
+  (tree, original, rate) =
+    each((small_tree(1), ones, 0.0), (small_tree(1), List<Int>(), 1.0), (lone, ones, 1.0))
+  history = lineage.evolve_with(tree, original, rate, edit rng, (n, edit _) => n + 1)
+  expect history.sequences.all(sequence => sequence == original)
+  expect history.changes.all(changes => changes.is_empty())
+}
+
+test "a rate that's invalid or could never be simulated is refused" {
+  var rng = random.new(1)
+  expect lineage.evolve_with(
+    small_tree(1),
+    [0, 0],
+    each(-1.0, F64.nan(), F64.infinity()),
+    edit rng,
+    (n, edit _) => n,
+  ) fails :bad_rate
+  expect lineage.evolve_with(
+    small_tree(1),
+    [0, 0],
+    each(1e20, 1e308),
+    edit rng,
+    (n, edit _) => n,
+  ) fails :too_many_changes
+}
