@@ -17,6 +17,30 @@ pub type History<Symbol: Owned + Copy + Equal> {
   claim @changes[@changes.size - 1].is_empty()
   claim every node in 0..@tree.nodes.size { is_inherited(@tree, @sequences, @changes, node) }
 
+// The changes on the branches from the root down to this node, earliest first.
+pub fn History.changes_to(self, node: Size) -> List<Change<Symbol>> {
+  require node < @tree.nodes.size
+
+  spec original = @sequences[@tree.root()]
+
+  claim identical(result, @tree.path_to(node).flat_map(branch => @changes[branch]))
+  claim can_apply(original, result) and identical(applied(original, result), @sequences[node])
+
+  path = @tree.path_to(node)
+  var inherited = List<Change<Symbol>>()
+  for at, branch in path {
+    invariant identical(inherited, path[..at].flat_map(step => @changes[step]))
+    invariant can_apply(original, inherited)
+    invariant identical(applied(original, inherited), @sequences[path[max(at - 1, 0)]])
+
+    proof applies_in_parts(original, inherited, @changes[branch])
+    prove is_inherited(@tree, @sequences, @changes, branch)
+    inherited.extend(@changes[branch])
+  }
+
+  inherited
+}
+
 // Why no sequences were made.
 pub type EvolveError = bad_rate | too_many_changes
 
@@ -157,4 +181,18 @@ pub spec fn is_inherited<Symbol: Owned + Copy + Equal>(
         and can_apply(sequences[parent], changes[node])
         and identical(applied(sequences[parent], changes[node]), sequences[node])
     }
+}
+
+proof fn applies_in_parts<Symbol: Owned + Copy + Equal>(
+  sequence: [Symbol],
+  first: [Change<Symbol>],
+  second: [Change<Symbol>],
+) {
+  spec middle = applied(sequence, first)
+
+  claim identical(applied(sequence, first + second), applied(middle, second))
+  claim can_apply(sequence, first + second)
+    == (can_apply(sequence, first) and can_apply(middle, second))
+
+  if not second.is_empty() { applies_in_parts(sequence, first, second[..second.size - 1]) }
 }

@@ -33,6 +33,26 @@ pub fn Tree.root(self) -> Size {
   @nodes.size - 1
 }
 
+// The nodes from the root down to this one, including both.
+pub fn Tree.path_to(self, node: Size) -> List<Size> {
+  require node < @nodes.size
+
+  claim @is_path_to(node, result)
+
+  var path: List<Size> = [node], top = node
+  while @nodes[top].parent is some(parent) {
+    decreases @nodes.size - top
+    invariant path.size >= 1 and path[0] == node and path[path.size - 1] == top
+    invariant every step in path { step < @nodes.size }
+    invariant every i in 1..path.size { @nodes[path[i - 1]].parent == path[i] }
+
+    path.push(parent)
+    top = parent
+  }
+
+  path.reversed()
+}
+
 // The time between a node and its parent. It's 0 for the root.
 pub fn Tree.branch_length(self, node: Size) -> F64 {
   require node < @nodes.size
@@ -46,6 +66,14 @@ pub fn Tree.total_length(self) -> F64 {
   var total = 0.0
   for node in 0..@nodes.size { total += @branch_length(node) }
   total
+}
+
+pub spec fn Tree.is_path_to(self, node: Int, path: [Size]) -> Bool {
+  path.size >= 1
+    and path[0] == @nodes.size - 1
+    and path[path.size - 1] == node
+    and (every step in path { step < @nodes.size })
+    and every i in 1..path.size { @nodes[path[i]].parent == path[i - 1] }
 }
 
 // Where a node's lineage is once it has been traced back through this many of its moves.

@@ -41,3 +41,8 @@ test "a branch runs from a node to its parent" {
   expect List.filled_by(5, node => tree.branch_length(node)) == [4.0, 2.0, 3.5, 4.5, 0.0]
   expect tree.total_length() == 14.0
 }
+
+test "a path runs from the root down to a node" {
+  tree = three_sample_tree()
+  expect tree.path_to(1) == [4, 3, 1] and tree.path_to(2) == [4, 2] and tree.path_to(4) == [4]
+}

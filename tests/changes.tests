@@ -65,3 +65,25 @@ test "a rate that's invalid or could never be simulated is refused" {
     (n, edit _) => n,
   ) fails :too_many_changes
 }
+
+test "the changes along a node's path turn the original into its sequence" (
+  seed: Int,
+  original: List<u8>,
+) {
+  tree = small_tree(seed)
+  var rng = random.new(seed)
+  history =
+    lineage.evolve_with(tree, original, 0.2, edit rng, (_, edit draws) => u8(draws.below(3)))
+  for node in 0..tree.nodes.size {
+    var sequence = copy original, date = tree.nodes[tree.root()].date
+    for change in history.changes_to(node) {
+      expect tree.path_to(node).has(change.branch)
+      expect date <= change.date < tree.nodes[change.branch].date
+      expect sequence[change.position] == change.from and change.from != change.to
+      sequence[change.position] = change.to
+      date = change.date
+    }
+
+    expect sequence == history.sequences[node]
+  }
+}
