@@ -3,6 +3,7 @@
 pub module
 
 import random { Rng }
+import ./src/alphabet { Alphabet }
 import ./src/growth
 import ./src/history
 import ./src/sizes
@@ -48,6 +49,38 @@ pub fn grow(world: World, samples: [Sample], edit rng: Rng, max_moves: Size? = n
 }
 
 // Gives the root the original sequence, and scatters changes down the branches.
+//
+// Each position changes `rate` times in a unit of time, on average, to any other symbol of the
+// alphabet with equal chance. Repeats in the alphabet count once, so the original can serve as one.
+pub fn evolve<Symbol: Owned + Copy + Key>(
+  take tree: Tree,
+  original: [Symbol],
+  alphabet: [Symbol],
+  rate: F64,
+  edit rng: Rng,
+) -> History<Symbol> fails EvolveError {
+  claim if succeeds {
+    identical(result.tree, old tree) and identical(result.sequences[result.tree.root()], original)
+  }
+
+  symbols = Alphabet<Symbol>.new(alphabet)
+  if original.find_where(symbol => not symbols.has(symbol)) is some(position) {
+    fail EvolveError.not_in_alphabet(position)
+  }
+
+  can_change = rate > 0.0 and not original.is_empty()
+  if can_change and symbols.count() < 2 { fail EvolveError.too_few_symbols }
+
+  evolve_with(
+    tree,
+    original,
+    rate,
+    edit rng,
+    (symbol, edit draws) => symbols.other_than(symbol, edit draws),
+  )
+}
+
+// Like `evolve`, with the caller's own rule of change.
 //
 // Each position gets `rate` chances to change in a unit of time, on average. At each chance,
 // `replacement` is given the symbol that's there and returns the next one. If it returns the same

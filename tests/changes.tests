@@ -87,3 +87,39 @@ test "the changes along a node's path turn the original into its sequence" (
     expect sequence == history.sequences[node]
   }
 }
+
+test "two relatives differ as much as the Jukes-Cantor formula says" {
+  var rng = random.new(1)
+  tree = lineage.grow(village(50.0), samples_of(2, "a"), edit rng)
+  rate = 0.8 / tree.total_length()
+  history = lineage.evolve(tree, List.filled(20_000, u8('A')), "ACGT".bytes, rate, edit rng)
+  differences =
+    List.filled_by(20_000, i => F64(Int(history.sequences[0][i] != history.sequences[1][i])))
+  expect estimate(differences).fits(0.75 * (1.0 - (-4.0 / 3.0 * 0.8).exp()))
+}
+
+test "a symbol turns into each other one equally, however often the alphabet repeats it" {
+  var rng = random.new(1)
+  history = lineage.evolve(small_tree(1), "ACGT".bytes, "AAAAAACGGT".bytes, 100.0, edit rng)
+  from_c = history.changes.flat_map(changes => changes.filter(change => change.from == 'C'))
+  for to in "AGT".bytes {
+    expect estimate(from_c.map(change => F64(Int(change.to == to)))).fits(1.0 / 3.0)
+  }
+}
+
+test "the same random numbers give the same changes" (seed: Int) {
+  var rng = random.new(seed), same_rng = random.new(seed)
+  words: List<Text> = ["in", "the", "beginning", "was", "the", "word"]
+  first = lineage.evolve(small_tree(seed), words, words, 0.1, edit rng)
+  second = lineage.evolve(small_tree(seed), words, words, 0.1, edit same_rng)
+  expect first.changes == second.changes and first.sequences == second.sequences
+}
+
+test "the alphabet has to hold the original's symbols, and something to change to" {
+  var rng = random.new(1)
+  tree = small_tree(1)
+  expect lineage.evolve(tree, "ACgT".bytes, "ACGT".bytes, 0.1, edit rng) fails :not_in_alphabet(2)
+  expect lineage.evolve(tree, "AA".bytes, "AA".bytes, 0.1, edit rng) fails :too_few_symbols
+  expect lineage.evolve(tree, "AA".bytes, "AA".bytes, 0.0, edit rng) succeeds
+  expect lineage.evolve(tree, "".bytes, "".bytes, 0.1, edit rng) succeeds
+}
