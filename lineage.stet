@@ -6,6 +6,7 @@ import random { Rng }
 import ./src/alphabet { Alphabet }
 import ./src/growth
 import ./src/history
+import ./src/newick
 import ./src/sizes
 import ./src/tree as trees
 import ./src/world as worlds
@@ -97,4 +98,12 @@ pub fn evolve_with<Symbol: Owned + Copy + Equal>(
   }
 
   history.scatter(tree, original, rate, edit rng, replacement)
+}
+
+// Writes a tree in the Newick format, with its branch lengths and the names of the samples that it
+// was grown from.
+pub fn to_newick(tree: Tree, samples: [Sample]) -> Text {
+  require samples.size == tree.sample_count
+
+  newick.write(tree, samples.map(sample => sample.name))
 }

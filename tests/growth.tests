@@ -128,3 +128,15 @@ test "samples can be taken partway through a change, and later changes don't mat
   growth = (10.0).ln() / 100.0
   expect_hazards(resized_village(10.0, resizes), [(50.0, (growth * 50.0).expm1() / growth / 100.0)])
 }
+
+test "a tree is written in Newick under its samples' names" {
+  var rng = random.new(1)
+  samples = samples_of(1, "a", -2.5) + samples_of(1, "b")
+  world = World {
+    ..islands(1e-30, 0.0),
+    migrations: [Migration { from: "a", to: "b", rate: 1e30 }],
+  }
+
+  text = lineage.to_newick(lineage.grow(world, samples, edit rng), samples)
+  expect text == "(a0:0,b0:2.5);" or text == "(b0:2.5,a0:0);"
+}

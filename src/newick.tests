@@ -1,0 +1,30 @@
+import ./tree { Forest, Tip }
+
+// Samples at date 0 join one line of descent, 1.5 apart.
+fn ladder(count: Size) -> Tree {
+  var forest = Forest.new(List.filled(count, Tip { date: 0.0, population: 0 }), 1)
+  forest.go_back_to(0.0)
+  forest.start(0)
+  for sample in 1..count {
+    forest.go_back_to(-1.5 * F64(sample))
+    forest.start(sample)
+    forest.merge(0, 0, 1)
+  }
+
+  forest.into_tree()
+}
+
+test "a tree is written with its names and branch lengths" {
+  expect write(ladder(3), ["A", "B-1", "c.2"]) == "((A:1.5,B-1:1.5):1.5,c.2:3);"
+  expect write(ladder(1), ["A"]) == "A;"
+}
+
+test "a name that could be misread is quoted" {
+  expect write(ladder(3), ["St John's", "a_b", "x:(1,2);"])
+    == "(('St John''s':1.5,'a_b':1.5):1.5,'x:(1,2);':3);"
+}
+
+test "a very deep tree is written" {
+  text = write(ladder(100_000), List.filled(100_000, "A"))
+  expect text.starts_with("(".repeat(99_999) + "A:1.5,A:1.5)") and text.ends_with(",A:149998.5);")
+}
