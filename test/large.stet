@@ -1,0 +1,68 @@
+// Runs the package at sizes where anything quadratic or recursive would show, and prints the times.
+
+import lineage { Migration, Population, Resize, Sample, World }
+import random
+
+data WrongSequence { sample: Size }
+
+// Populations in a ring, each of which has grown tenfold and trades with its two neighbors.
+fn ring(count: Size, size: F64, rate: F64) -> World {
+  resizes: List<Resize> = [Resize { since: -500.0, date: 0.0, size: 10.0 * size }]
+  var world = World {
+    populations: List.filled_by(count, i => Population { name: "{i}", size, resizes }),
+  }
+
+  for i in 0..count {
+    next = (i + 1) % count
+    world.migrations.push(Migration { from: "{i}", to: "{next}", rate })
+    world.migrations.push(Migration { from: "{next}", to: "{i}", rate })
+  }
+
+  world
+}
+
+// Islands that were all settled from the first one.
+fn star(count: Size) -> World {
+  World {
+    populations: List.filled_by(count, i => Population { name: "{i}", size: 100.0 }),
+    migrations: List.filled_by(count, i => Migration { from: "0", to: "{i}", rate: 0.01 }),
+  }
+}
+
+// The samples go round the populations, and each is `gap` earlier than the one before.
+fn run(title: Str, world: World, sample_count: Size, gap: F64, length: Size, rate: F64) {
+  samples = List.filled_by(sample_count, i => Sample {
+    name: "s{i}",
+    date: -gap * F64(i),
+    population: "{i % world.populations.size}",
+  })
+
+  var rng = random.new(1)
+  original = List.filled_by(length, _ => "ACGT".bytes[rng.below(4)])
+  start = Clock.monotonic()
+  tree = lineage.grow(world, samples, edit rng)
+  grown = Clock.monotonic()
+  history = lineage.evolve(tree, original, "ACGT".bytes, rate, edit rng)
+  evolved = Clock.monotonic()
+  newick = lineage.to_newick(history.tree, samples)
+
+  for sample in [0, sample_count / 2, sample_count - 1] {
+    var sequence = copy original
+    for change in history.changes_to(sample) { sequence[change.position] = change.to }
+    if sequence != history.sequences[sample] { fail WrongSequence { sample } }
+  }
+
+  moves = history.tree.nodes.sum(node => node.moves.size)
+  changes = history.changes.sum(branch => branch.size)
+  Console.print(
+    "{title}: {moves} moves in {grown - start}, {changes} changes in {evolved - grown}, {newick.size} bytes of Newick"
+  )
+}
+
+fn main() {
+  run("a million samples", ring(10, 10_000.0, 0.001), 1_000_000, 0.0, 100, 1e-4)
+  run("long sequences", ring(3, 1000.0, 0.01), 5000, 0.0, 30_000, 1e-4)
+  run("a deep tree", ring(1, 1.0, 0.0), 300_000, 50.0, 100, 1e-4)
+  run("many populations", star(100_000), 200_000, 0.0, 100, 1e-4)
+  run("many moves", ring(300, 100.0, 0.5), 3000, 0.0, 100, 1e-4)
+}
