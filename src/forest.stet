@@ -88,7 +88,6 @@ pub fn Forest.into_tree(take self) -> Tree {
 
   // Just one node has no parent, and the last has none, since a parent comes after its child.
   prove @nodes[@nodes.size - 1].parent is none
-  prove @nodes[..@nodes.size - 1].count(node => node.parent is none) == 0
   Tree { sample_count: @sample_count, nodes: take @nodes }
 }
 

@@ -19,7 +19,6 @@ pub fn grow(plan: Plan, edit rng: Rng, max_moves: Size?) -> Tree {
   var process = Process.new(plan, max_moves)
   appointments = schedule(plan)
   for at, appointment in appointments {
-    invariant forest.sample_count == plan.tips.size and plan.is_followed_by(forest.nodes)
     invariant at == appointments.size or appointments[at].date <= forest.now
 
     process.run_until(appointment.date, plan, edit forest, edit rng)

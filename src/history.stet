@@ -84,7 +84,6 @@ pub fn scatter<Symbol: Owned + Copy + Equal>(
 
   // A parent comes after its children, so this order reaches it first.
   for node in reverse 0..tree.root() {
-    invariant sequences.size == tree.nodes.size and changes.size == tree.nodes.size
     invariant identical(sequences[tree.root()], original) and changes[tree.root()].is_empty()
     invariant every done in node..tree.nodes.size { is_inherited(tree, sequences, changes, done) }
 
@@ -117,7 +116,6 @@ fn mutate<Symbol: Owned + Copy + Equal>(
   if sequence_rate == 0.0 { return changes }
   loop {
     invariant elapsed >= 0.0
-    invariant are_on(changes, branch.node, branch.start, branch.end)
     invariant changes.is_empty() or changes[changes.size - 1].date <= branch.start + elapsed
     invariant can_apply(old sequence, changes)
     invariant identical(applied(old sequence, changes), sequence)

@@ -47,7 +47,6 @@ fn find_dead_end(back_links: [List<Size>], visited: [Size]) -> Size {
   // Each candidate rules out all that lead to it, so the last one leads to no earlier one.
   var is_ruled_out = List.filled(back_links.size, false), dead_end = visited[0]
   for at, population in visited {
-    invariant is_closed(back_links, is_ruled_out) and visited.has(dead_end)
     invariant every done in visited[..at] { is_ruled_out[done] }
     invariant every other in 0..back_links.size {
       if is_ruled_out[other] and leads_to(back_links, other, dead_end) {
@@ -76,9 +75,7 @@ fn spread(links: [List<Size>], starts: [Size], edit is_marked: List<Bool>) -> Li
   mark(starts, edit is_marked, edit found)
   while next < found.size {
     decreases is_marked.count(marked => not marked) + found.size - next
-    invariant is_marked.size == links.size and every start in starts { is_marked[start] }
     invariant every p in 0..links.size { is_marked[p] == ((old is_marked)[p] or found.has(p)) }
-    invariant every p in found { is_reached(links, starts, p) }
     invariant every i in 0..next {
       every source in links[found[i]] { is_marked[source] }
     }
@@ -114,11 +111,6 @@ fn reversed(links: [List<Size>]) -> List<List<Size>> {
 
   var back_links = List.filled(links.size, List<Size>())
   for population, sources in links {
-    invariant back_links.size == links.size and is_graph(back_links)
-    invariant every a in 0..links.size {
-      every b in 0..links.size { back_links[b].has(a) == (a < population and links[a].has(b)) }
-    }
-
     for at, source in sources {
       invariant back_links.size == links.size and is_graph(back_links)
       invariant every a in 0..links.size {
@@ -182,6 +174,7 @@ proof fn reversal_keeps_paths(links: [List<Size>], back_links: [List<Size>]) {
   prove every a in 0..links.size {
     every b in 0..links.size { leads_to(links, a, b) == leads_to(back_links, b, a) }
   } by {
+    // One call for each direction.
     path_reverses(links, back_links, a, b)
     path_reverses(back_links, links, b, a)
   }

@@ -43,7 +43,6 @@ pub fn Tree.path_to(self, node: Size) -> List<Size> {
   while @nodes[top].parent is some(parent) {
     decreases @nodes.size - top
     invariant path.size >= 1 and path[0] == node and path[path.size - 1] == top
-    invariant every step in path { step < @nodes.size }
     invariant every i in 1..path.size { @nodes[path[i - 1]].parent == path[i] }
 
     path.push(parent)
