@@ -55,7 +55,6 @@ fn miscopy(word: Text, edit rng: Rng) -> Text {
 
 // Prints a node, what happened on the branch that leads to it, and then its descendants.
 fn print_family(history: History<Text>, node: Size, prefix: Str, indent: Str) {
-  // allow(may-not-terminate): each call goes one level down a tree of six leaves
   book = history.tree.nodes[node]
   name = survivors.get(node)?.name else "lost copy"
   var line = "{prefix}{name}, {abbeys.populations[book.population].name} {book.date.to_fixed(0)}"
@@ -64,6 +63,8 @@ fn print_family(history: History<Text>, node: Size, prefix: Str, indent: Str) {
   Console.print(line)
 
   (left, right) = book.children else return
+
+  // allow(may-not-terminate): each call goes one level down a tree of six leaves
   print_family(history, left, "{indent}├─ ", "{indent}│  ")
   print_family(history, right, "{indent}└─ ", "{indent}   ")
 }
