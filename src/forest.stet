@@ -70,6 +70,8 @@ pub fn Forest.trace_move(edit self, from: Size, to: Size, slot: Size) {
 pub fn Forest.merge(edit self, population: Size, slot: Size, other_slot: Size) {
   require slot != other_slot, @now.is_finite()
 
+  claim @keeps_trails(old self) and @has_same_clock_and_samples(old self)
+
   left = @lineages[population][slot]
   right = @lineages[population][other_slot]
   parent = @nodes.size
@@ -95,6 +97,23 @@ fn Node.add_move(edit self, move: Move) {
   proved require @is_loose_in(move.to, move.date)
 
   @moves.push(move)
+}
+
+pub spec fn Forest.has_same_clock_and_samples(self, earlier: Forest) -> Bool {
+  identical(@now, earlier.now) and @sample_count == earlier.sample_count
+}
+
+// Whether the earlier nodes have kept their dates, populations and moves, and no new one has moved.
+pub spec fn Forest.keeps_trails(self, earlier: Forest) -> Bool {
+  @nodes.size >= earlier.nodes.size and every i, node in @nodes {
+    if earlier.nodes.get(i) is some(was) {
+      identical(node.date, was.date)
+        and node.population == was.population
+        and identical(node.moves, was.moves)
+    } else {
+      node.moves.is_empty()
+    }
+  }
 }
 
 // Whether the node has no parent yet, and its lineage is in this population at this date.

@@ -115,16 +115,26 @@ fn Process.run_until(edit self, end: F64, plan: Plan, edit forest: Forest, edit 
     // Waits have no memory, so one that passes the end can be dropped.
     if not date > end { return }
     forest.go_back_to(date)
-    choice = @rates.pick(rng.float())
-    if choice % 2 == 0 {
-      @merge_in(choice / 2, edit forest, edit rng)
-    } else {
-      @move_from(choice / 2, plan, edit forest, edit rng)
-    }
+    @draw_event(plan, edit forest, edit rng)
+  }
+}
+
+fn Process.draw_event(edit self, plan: Plan, edit forest: Forest, edit rng: Rng) {
+  proved require plan.is_followed_by(forest.nodes)
+
+  claim plan.is_followed_by(forest.nodes) and forest.has_same_clock_and_samples(old forest)
+
+  choice = @rates.pick(rng.float())
+  if choice % 2 == 0 {
+    @merge_in(choice / 2, edit forest, edit rng)
+  } else {
+    @move_from(choice / 2, plan, edit forest, edit rng)
   }
 }
 
 fn Process.merge_in(edit self, population: Size, edit forest: Forest, edit rng: Rng) {
+  claim forest.keeps_trails(old forest) and forest.has_same_clock_and_samples(old forest)
+
   // The merge was proposed at the rate for the period's smallest size. Keeping just this share of
   // the proposals gives exactly the rate for the size at this date.
   period = @periods[population]
@@ -138,6 +148,10 @@ fn Process.merge_in(edit self, population: Size, edit forest: Forest, edit rng: 
 }
 
 fn Process.move_from(edit self, population: Size, plan: Plan, edit forest: Forest, edit rng: Rng) {
+  proved require plan.is_followed_by(forest.nodes)
+
+  claim plan.is_followed_by(forest.nodes) and forest.has_same_clock_and_samples(old forest)
+
   if @move_count == @max_moves { fail GrowError.too_many_moves(@move_count) }
   @move_count += 1
 
