@@ -20,3 +20,19 @@
    sure to meet isn't refused for that.
 6. Merges, moves and changes are as frequent as my sizes and rates say.
 7. The same input and the same random numbers give the same history.
+
+## Other rules
+- A single sample is its own root, in any valid world. With no samples, `grow` fails.
+- A population that no lineage can get to needn't be connected to the others.
+- A migration at a rate of 0, or from a population to itself, does nothing. One that's listed twice has
+  the sum of its rates.
+- Populations need different names. Samples don't, since their names are only labels.
+- Resizes can share a date, and then the last one holds. They can't overlap.
+- Sizes and the length of a generation are finite and above 0, rates are finite and at least 0, and
+  dates are finite. If they're so extreme that a rate, a date or the tree's length overflows, `grow`
+  fails with `out_of_range`.
+- `evolve` refuses an original that has a symbol outside the alphabet, and an alphabet of one symbol if
+  anything could change. It and `evolve_with` refuse a rate that would give over 2^48 changes.
+- Every change is recorded, even one that a later change undoes.
+- In Newick text, ancestors have no labels, and a name is quoted unless it has only ASCII letters,
+  digits, dots and hyphens.

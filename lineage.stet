@@ -1,4 +1,6 @@
 // Family trees grown backward, and related sequences with a known history.
+//
+// `grow` makes a tree, and `evolve` passes a sequence down it. README.md has an example.
 
 pub module
 
