@@ -2,7 +2,9 @@
 
 import lineage { Migration, Population, Resize, Sample, Tree, World }
 import random
-import ./helpers { estimate, islands, root_date, samples_of, village }
+import ./helpers {
+  estimate, expect_equal_shares, expect_shares, islands, root_date, samples_of, village,
+}
 
 fn many_trees(world: World, samples: [Sample]) -> List<Tree> {
   var rng = random.new(1)
@@ -16,11 +18,12 @@ test "ten samples have the expected height and length" {
 }
 
 test "every pair is as likely to merge first" {
-  trees = many_trees(village(1.0), samples_of(4, "a"))
-  for b in 0..4 {
+  (count, pairs) = each((4, 6.0), (9, 36.0))
+  trees = many_trees(village(1.0), samples_of(count, "a"))
+  for b in 0..count {
     for a in 0..b {
-      hits = trees.map(tree => tree.nodes[a].parent == 4 and tree.nodes[b].parent == 4)
-      expect estimate(hits.map(hit => F64(Int(hit)))).fits(1.0 / 6.0)
+      hits = trees.map(tree => tree.nodes[a].parent == count and tree.nodes[b].parent == count)
+      expect estimate(hits.map(hit => F64(Int(hit)))).fits(1.0 / pairs)
     }
   }
 }
@@ -46,6 +49,32 @@ test "a colony's lineage goes back to where its migrants came from" {
   expect trees.all(tree => tree.nodes[2].population == 1 and tree.nodes[1].moves.is_empty())
   expect trees.all(tree => tree.nodes[0].moves.map(move => (move.from, move.to)) == [(1, 0)])
   expect estimate(trees.map(tree => -tree.nodes[0].moves[0].date)).fits(10.0)
+}
+
+test "each lineage in a population is as likely to move as any other" {
+  // The colony is so large that every lineage leaves it before it merges.
+  world = World { ..islands(1e12, 0.0), migrations: [Migration { from: "b", to: "a", rate: 0.1 }] }
+  trees = many_trees(world, samples_of(7, "a"))
+  waits = trees.map(tree => tree.nodes[..7].map(node => -node.moves[0].date))
+  for sample in 0..7 {
+    expect estimate(waits.map(wait => wait[sample])).fits(10.0)
+
+    // It's as often the first to leave as the second, and so on.
+    expect_equal_shares(waits.map(wait => wait.count(other => other < wait[sample])), 7)
+  }
+}
+
+test "a lineage takes each of many routes in proportion to its rate" {
+  names: List<Text> = ["a", "b", "c", "d", "e", "hub"]
+  var world = World { populations: names.map(name => Population { name, size: 1.0 }) }
+  for i, rate in [0.6, 0.1, 0.8, 0.2, 0.3] {
+    world.migrations.push(Migration { from: names[i], to: "hub", rate })
+    world.migrations.push(Migration { from: "a", to: names[i], rate: 1.0 })
+  }
+
+  trees = many_trees(world, samples_of(1, "hub") + samples_of(1, "a"))
+  expect_shares(trees.map(tree => tree.nodes[0].moves[0].from), [0.3, 0.05, 0.4, 0.1, 0.15])
+  expect estimate(trees.map(tree => -tree.nodes[0].moves[0].date)).fits(0.5)
 }
 
 test "a migration that's listed twice has the sum of its rates" {
@@ -121,6 +150,13 @@ test "merges follow exponential growth and decline" {
   growth = (present / past).ln() / 100.0
   times = [10.0, 40.0, 70.0, 100.0]
   expect_hazards(world, times.map(time => (time, (growth * time).expm1() / growth / present)))
+}
+
+test "an exponential change starts from the size that the last resize left" {
+  resizes = [Resize { date: -150.0, size: 50.0 }, Resize { since: -100.0, date: 0.0, size: 400.0 }]
+  growth = (8.0).ln() / 100.0
+  hazard = 7.0 / growth / 400.0
+  expect_hazards(resized_village(5000.0, resizes), [(100.0, hazard), (150.0, hazard + 1.0)])
 }
 
 test "samples can be taken partway through a change, and later changes don't matter" {

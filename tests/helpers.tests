@@ -36,3 +36,15 @@ pub fn Estimate.minus(self, other: Estimate) -> Estimate {
 pub fn Estimate.fits(self, expected: F64) -> Bool {
   (@mean - expected).abs() <= 4.0 * @variance.sqrt()
 }
+
+// Expects each number `i` to make up `shares[i]` of the outcomes.
+pub fn expect_shares(outcomes: [Int], shares: [F64]) {
+  for i, share in shares {
+    expect estimate(outcomes.map(outcome => F64(Int(outcome == i)))).fits(share)
+  }
+}
+
+// Expects each number below `count` to be as common as any other.
+pub fn expect_equal_shares(outcomes: [Int], count: Size) {
+  expect_shares(outcomes, List.filled(count, 1.0 / F64(count)))
+}
