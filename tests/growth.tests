@@ -3,7 +3,7 @@
 import lineage { Migration, Population, Resize, Sample, Tree, World }
 import random
 import ./helpers {
-  estimate, expect_equal_shares, expect_shares, islands, root_date, samples_of, village,
+  estimate, expect_equal_shares, expect_shares, grow_from, islands, root_date, samples_of, village,
 }
 
 fn many_trees(world: World, samples: [Sample]) -> List<Tree> {
@@ -107,6 +107,19 @@ test "max_moves stops lineages that would wander for ages" {
     max_moves: 1000,
   ) fails :too_many_moves(1000)
   expect lineage.grow(village(5.0), samples_of(2, "a"), edit rng, max_moves: 0) succeeds
+}
+
+test "max_moves allows exactly that many moves, and doesn't change the tree" (seed: Int) {
+  // The samples start apart, so at least one move is needed. The count runs on past each date.
+  world = islands(10.0, 0.1)
+  samples = samples_of(3, "a") + samples_of(2, "b", -10.0) + samples_of(1, "a", -30.0)
+  tree = grow_from(seed, world, samples)
+  needed = tree.nodes.sum(node => node.moves.size)
+  expect grow_from(seed, world, samples, max_moves: needed) == tree
+  for limit in [needed - 1, needed / 2, 0] {
+    expect grow_from(seed, world, samples, max_moves: limit) fails :too_many_moves(reported)
+      and reported == limit
+  }
 }
 
 test "time passes even when each wait is too short to change the date" {

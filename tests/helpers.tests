@@ -1,4 +1,5 @@
 import lineage { Migration, Population, Sample, Tree, World }
+import random
 
 // Samples that share a date and a population.
 pub fn samples_of(count: Size, population: Str, date: F64 = 0.0) -> List<Sample> {
@@ -14,6 +15,11 @@ pub fn islands(size: F64, rate: F64) -> World {
     populations: [Population { name: "a", size }, Population { name: "b", size }],
     migrations: [Migration { from: "a", to: "b", rate }, Migration { from: "b", to: "a", rate }],
   }
+}
+
+pub fn grow_from(seed: Int, world: World, samples: [Sample], max_moves: Size? = none) -> Tree {
+  var rng = random.new(seed)
+  lineage.grow(world, samples, edit rng, max_moves)
 }
 
 pub fn root_date(tree: Tree) -> F64 { tree.nodes[tree.root()].date }
