@@ -48,6 +48,13 @@ pub fn grow(world: World, samples: [Sample], edit rng: Rng, max_moves: Size? = n
     }
   }
 
+  // Lineages that could be stranded never give a tree, and no others are refused for that. The two
+  // populations that are named are ones in which they could be.
+  claim if succeeds { not world.can_strand(samples) }
+  claim if fails :never_meet(a, b) {
+    world.can_strand(samples) and world.can_strand_in_named(samples, a, b)
+  }
+
   growth.grow(worlds.make_plan(world, samples), edit rng, max_moves)
 }
 

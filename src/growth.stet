@@ -15,6 +15,8 @@ pub fn grow(plan: Plan, edit rng: Rng, max_moves: Size?) -> Tree {
     result.sample_count == plan.tips.size and plan.is_followed_by(result.nodes)
   }
 
+  claim if fails error { error is :out_of_range | :too_many_moves(_) }
+
   var forest = Forest.new(plan.tips, plan.routes.size)
   var process = Process.new(plan, max_moves)
   appointments = schedule(plan)
@@ -99,6 +101,7 @@ fn Process.run_until(edit self, end: F64, plan: Plan, edit forest: Forest, edit 
 
   claim end <= forest.now and plan.is_followed_by(forest.nodes)
   claim forest.sample_count == (old forest).sample_count
+  claim if fails error { error is :out_of_range | :too_many_moves(_) }
 
   // The waits are added up apart from the date, since a large date could absorb each one of them.
   start = forest.now

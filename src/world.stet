@@ -1,6 +1,8 @@
 // What the caller describes, and the checks on it. Dates count forward in any one unit, such as
 // years, and every rate is per that unit.
 
+part stranding
+
 import ./meeting
 import ./sizes { Period, Resize }
 import ./tree { Node, Tip }
@@ -73,15 +75,37 @@ pub data Plan {
 
 pub fn make_plan(world: World, samples: [Sample]) -> Plan {
   claim if succeeds { result.is_for(world, samples) and result.has_valid_dates() }
+  claim if succeeds { not world.can_strand(samples) }
+  claim if fails :never_meet(a, b) {
+    world.can_strand(samples) and world.can_strand_in_named(samples, a, b)
+  }
 
   if samples.is_empty() { fail GrowError.no_samples }
   if not is_positive(world.generation) { fail GrowError.bad_generation }
   for population in world.populations { population.check() }
 
   numbers = world.population_numbers()
-  var routes = List.filled(world.populations.size, List<Route>())
-  for migration in world.migrations {
-    invariant routes.size == world.populations.size and world.has_routes(routes)
+  routes = world.routes(numbers)
+  tips = world.tips(samples, numbers)
+  periods = world.populations.map(population => sizes.periods(population.size, population.resizes))
+  plan = Plan { tips, routes, periods, generation: world.generation }
+  proof search_judges_world(world, samples, plan.links(), plan.sampled())
+  if plan.find_separated() is some((a, b)) {
+    fail GrowError.never_meet(world.populations[min(a, b)].name, world.populations[max(a, b)].name)
+  }
+
+  plan
+}
+
+fn World.routes(self, numbers: Map<Text, Size>) -> List<List<Route>> {
+  proved require @has_numbers(numbers)
+
+  claim if succeeds { @has_routes(result) and @is_covered_by(result) }
+
+  var routes = List.filled(@populations.size, List<Route>())
+  for at, migration in @migrations {
+    invariant routes.size == @populations.size and @has_routes(routes)
+    invariant every done in @migrations[..at] { @is_routed(done, routes) }
 
     from = number_of(migration.from, numbers)
     to = number_of(migration.to, numbers)
@@ -93,35 +117,42 @@ pub fn make_plan(world: World, samples: [Sample]) -> Plan {
     if migration.rate > 0.0 and from != to { routes[to].push(Route { from, rate: migration.rate }) }
   }
 
+  routes
+}
+
+fn World.tips(self, samples: [Sample], numbers: Map<Text, Size>) -> List<Tip> {
+  proved require @has_numbers(numbers)
+
+  claim if succeeds {
+    result.size == samples.size and every i, tip in result {
+      tip.date.is_finite() and @places(samples[i], tip.date, tip.population)
+    }
+  }
+
   var tips = List<Tip>()
   for at, sample in samples {
     invariant every tip in tips { tip.date.is_finite() }
     invariant tips.size == at
-      and every i, tip in tips { world.places(samples[i], tip.date, tip.population) }
+      and every i, tip in tips { @places(samples[i], tip.date, tip.population) }
 
     if not sample.date.is_finite() { fail GrowError.bad_sample_date(sample.name) }
     tips.push(Tip { date: sample.date, population: number_of(sample.population, numbers) })
   }
 
-  periods = world.populations.map(population => sizes.periods(population.size, population.resizes))
-  plan = Plan { tips, routes, periods, generation: world.generation }
-  if plan.find_separated() is some((a, b)) {
-    fail GrowError.never_meet(world.populations[min(a, b)].name, world.populations[max(a, b)].name)
-  }
-
-  plan
+  tips
 }
 
 fn Plan.find_separated(self) -> (Size, Size)? {
-  proved require every routes in @routes {
-    every route in routes { route.from < @routes.size }
-  }
+  proved require meeting.is_graph(@links())
 
   // A lone sample has nobody to meet.
   if @tips.size < 2 { return none }
-  links = @routes.map(routes => routes.map(route => route.from))
-  meeting.find_separated(links, @tips.map(tip => tip.population))
+  meeting.find_separated(@links(), @sampled())
 }
+
+fn Plan.links(self) -> List<List<Size>> { @routes.map(routes => routes.map(route => route.from)) }
+
+fn Plan.sampled(self) -> List<Size> { @tips.map(tip => tip.population) }
 
 fn Population.check(self) {
   if not is_positive(@size) { fail GrowError.bad_size(@name) }
@@ -139,9 +170,7 @@ fn Population.check(self) {
 }
 
 fn World.population_numbers(self) -> Map<Text, Size> {
-  claim if succeeds {
-    every name, number in result { @is_named(number, name) }
-  }
+  claim if succeeds { @has_numbers(result) }
 
   var numbers = Map<Text, Size>()
   for number, population in @populations {
@@ -178,6 +207,31 @@ internal spec fn World.has_routes(self, routes: [List<Route>]) -> Bool {
   every to, sources in routes {
     every route in sources { @has_migration(route.from, to) }
   }
+}
+
+// Whether no migration that moves anybody is missing from the routes.
+spec fn World.is_covered_by(self, routes: [List<Route>]) -> Bool {
+  routes.size == @populations.size
+    and every migration in @migrations { @is_routed(migration, routes) }
+}
+
+spec fn World.is_routed(self, migration: Migration, routes: [List<Route>]) -> Bool {
+  every to in 0..routes.size {
+    every from in 0..routes.size {
+      if migration.rate > 0.0
+          and from != to
+          and @is_named(from, migration.from)
+          and @is_named(to, migration.to) {
+        any route in routes[to] { route.from == from }
+      }
+    }
+  }
+}
+
+// Whether the map has each population's number under its name, and nothing else.
+spec fn World.has_numbers(self, numbers: Map<Text, Size>) -> Bool {
+  (every name, number in numbers { @is_named(number, name) })
+    and every number, population in @populations { numbers.get(population.name) == number }
 }
 
 pub spec fn Plan.is_for(self, world: World, samples: [Sample]) -> Bool {

@@ -98,6 +98,29 @@ test "populations that never meet are reported" {
   expect lineage.grow(islands(10.0, 0.0), samples, edit rng) fails :never_meet("a", "b")
 }
 
+test "any one of a population's many routes can decide whether lineages meet" {
+  // The hub's migrants come from twelve towns, and all but one of those were settled from "home".
+  odd_town = "{each(0..12)}"
+  towns = List.filled_by(12, i => "{i}")
+  var world = World {
+    populations: (towns + ["home", "hub"]).map(name => Population { name, size: 1.0 }),
+  }
+
+  for town in towns {
+    world.migrations.push(Migration { from: town, to: "hub", rate: 1.0 })
+    if town != odd_town {
+      world.migrations.push(Migration { from: "home", to: town, rate: 1.0 })
+    }
+  }
+
+  samples = samples_of(1, "home") + samples_of(1, "hub")
+  expect grow_from(1, world, samples) fails :never_meet(town, "home") and town == odd_town
+
+  // However rare a migration is, it's a way to meet.
+  world.migrations.push(Migration { from: "home", to: odd_town, rate: 1e-100 })
+  expect grow_from(1, world, samples) succeeds
+}
+
 test "max_moves stops lineages that would wander for ages" {
   var rng = random.new(1)
   expect lineage.grow(
