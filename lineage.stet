@@ -48,11 +48,15 @@ pub fn grow(world: World, samples: [Sample], edit rng: Rng, max_moves: Size? = n
     }
   }
 
-  // Lineages that could be stranded never give a tree, and no others are refused for that. The two
-  // populations that are named are ones in which they could be.
-  claim if succeeds { not world.can_strand(samples) }
-  claim if fails :never_meet(a, b) {
-    world.can_strand(samples) and world.can_strand_in_named(samples, a, b)
+  // Lineages that could be stranded are always reported, and no others are refused for that. The
+  // two populations that are named are ones in which they could be.
+  claim (fails :never_meet(_, _)) == (world.is_valid_with(samples) and world.can_strand(samples))
+  claim if fails :never_meet(a, b) { world.can_strand_in_named(samples, a, b) }
+
+  // Invalid input never gives a tree, and valid input is never called invalid.
+  claim if succeeds { world.is_valid_with(samples) }
+  claim if world.is_valid_with(samples) and fails error {
+    error is :never_meet(_, _) | :out_of_range | :too_many_moves(_)
   }
 
   growth.grow(worlds.make_plan(world, samples), edit rng, max_moves)

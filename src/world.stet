@@ -1,7 +1,7 @@
 // What the caller describes, and the checks on it. Dates count forward in any one unit, such as
 // years, and every rate is per that unit.
 
-part stranding
+part stranding, validity
 
 import ./meeting
 import ./sizes { Period, Resize }
@@ -75,10 +75,9 @@ pub data Plan {
 
 pub fn make_plan(world: World, samples: [Sample]) -> Plan {
   claim if succeeds { result.is_for(world, samples) and result.has_valid_dates() }
-  claim if succeeds { not world.can_strand(samples) }
-  claim if fails :never_meet(a, b) {
-    world.can_strand(samples) and world.can_strand_in_named(samples, a, b)
-  }
+  claim succeeds == (world.is_valid_with(samples) and not world.can_strand(samples))
+  claim (fails :never_meet(_, _)) == (world.is_valid_with(samples) and world.can_strand(samples))
+  claim if fails :never_meet(a, b) { world.can_strand_in_named(samples, a, b) }
 
   if samples.is_empty() { fail GrowError.no_samples }
   if not is_positive(world.generation) { fail GrowError.bad_generation }
@@ -100,6 +99,8 @@ pub fn make_plan(world: World, samples: [Sample]) -> Plan {
 fn World.routes(self, numbers: Map<Text, Size>) -> List<List<Route>> {
   proved require @has_numbers(numbers)
 
+  claim succeeds == every migration in @migrations { migration.is_valid_in(self) }
+  claim never fails :never_meet(_, _)
   claim if succeeds { @has_routes(result) and @is_covered_by(result) }
 
   var routes = List.filled(@populations.size, List<Route>())
@@ -123,6 +124,8 @@ fn World.routes(self, numbers: Map<Text, Size>) -> List<List<Route>> {
 fn World.tips(self, samples: [Sample], numbers: Map<Text, Size>) -> List<Tip> {
   proved require @has_numbers(numbers)
 
+  claim succeeds == every sample in samples { sample.is_valid_in(self) }
+  claim never fails :never_meet(_, _)
   claim if succeeds {
     result.size == samples.size and every i, tip in result {
       tip.date.is_finite() and @places(samples[i], tip.date, tip.population)
@@ -155,6 +158,8 @@ fn Plan.links(self) -> List<List<Size>> { @routes.map(routes => routes.map(route
 fn Plan.sampled(self) -> List<Size> { @tips.map(tip => tip.population) }
 
 fn Population.check(self) {
+  claim succeeds == @is_valid()
+
   if not is_positive(@size) { fail GrowError.bad_size(@name) }
 
   var previous_date = -F64.infinity()
@@ -170,6 +175,7 @@ fn Population.check(self) {
 }
 
 fn World.population_numbers(self) -> Map<Text, Size> {
+  claim succeeds == @has_different_names()
   claim if succeeds { @has_numbers(result) }
 
   var numbers = Map<Text, Size>()

@@ -68,6 +68,13 @@ test "a resize needs a valid size, and dates that are finite and in order" {
   expect make_plan(world, from_york) fails :bad_size("York")
 }
 
+test "a gradual resize can't last for ever, even if it's the first" {
+  var world = two_towns()
+  (since, date) = each((-F64.infinity(), 0.0), (-1e308, 1e308))
+  world.populations[1].resizes = [Resize { since, date, size: 6.0 }]
+  expect make_plan(world, from_york) fails :bad_resize("York", 0)
+}
+
 test "a rate has to be finite, and can't be negative" {
   var world = two_towns()
   world.migrations[0].rate = each(-0.5, F64.infinity(), F64.nan())
