@@ -77,6 +77,9 @@ pub fn evolve<Symbol: Owned + Copy + Key>(
     identical(result.tree, old tree) and identical(result.sequences[result.tree.root()], original)
   }
 
+  // No symbol from outside the alphabet ever appears, even partway along a branch.
+  claim if succeeds { result.has_only(alphabet) }
+
   symbols = Alphabet<Symbol>.new(alphabet)
   if original.find_where(symbol => not symbols.has(symbol)) is some(position) {
     fail EvolveError.not_in_alphabet(position)
@@ -85,13 +88,17 @@ pub fn evolve<Symbol: Owned + Copy + Key>(
   can_change = rate > 0.0 and not original.is_empty()
   if can_change and symbols.count() < 2 { fail EvolveError.too_few_symbols }
 
-  evolve_with(
+  evolved = history.scatter(
     tree,
     original,
     rate,
     edit rng,
     (symbol, edit draws) => symbols.other_than(symbol, edit draws),
+    symbol => symbols.has(symbol),
   )
+
+  proof history.symbols_come_from_changes(evolved, alphabet)
+  evolved
 }
 
 // Like `evolve`, with the caller's own rule of change.
@@ -110,7 +117,7 @@ pub fn evolve_with<Symbol: Owned + Copy + Equal>(
     identical(result.tree, old tree) and identical(result.sequences[result.tree.root()], original)
   }
 
-  history.scatter(tree, original, rate, edit rng, replacement)
+  history.scatter(tree, original, rate, edit rng, replacement, _ => true)
 }
 
 // Writes a tree in the Newick format, with its branch lengths and the names of the samples that it

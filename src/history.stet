@@ -1,5 +1,7 @@
 // Passes changes forward down a tree, and keeps every node's sequence.
 
+part symbols
+
 import random { Rng }
 import ./tree { Tree }
 import ./waits
@@ -61,15 +63,24 @@ EvolveError is Shown {
 
 const longest_list = 1 << 48
 
+// A claim can't call `replacement`, since it edits the Rng. So `can_give`, which never runs, says
+// which symbols it may return, and the proof checks that for each caller.
 pub fn scatter<Symbol: Owned + Copy + Equal>(
   take tree: Tree,
   original: [Symbol],
   rate: F64,
   edit rng: Rng,
   replacement: fn(Symbol, edit Rng) -> Symbol,
+  can_give: fn(Symbol) -> Bool,
 ) -> History<Symbol> {
   claim if succeeds {
     identical(result.tree, old tree) and identical(result.sequences[result.tree.root()], original)
+  }
+
+  claim if succeeds {
+    every changes in result.changes {
+      every change in changes { can_give(change.to) }
+    }
   }
 
   if not (rate >= 0.0 and rate.is_finite()) { fail EvolveError.bad_rate }
@@ -90,7 +101,7 @@ pub fn scatter<Symbol: Owned + Copy + Equal>(
     parent = tree.nodes[node].parent else panic("only the root has no parent")
     branch = Branch { node, start: tree.nodes[parent].date, end: tree.nodes[node].date }
     var sequence = copy sequences[parent]
-    changes[node] = mutate(edit sequence, branch, sequence_rate, edit rng, replacement)
+    changes[node] = mutate(edit sequence, branch, sequence_rate, edit rng, replacement, can_give)
     sequences[node] = sequence
   }
 
@@ -106,10 +117,12 @@ fn mutate<Symbol: Owned + Copy + Equal>(
   sequence_rate: F64,
   edit rng: Rng,
   replacement: fn(Symbol, edit Rng) -> Symbol,
+  can_give: fn(Symbol) -> Bool,
 ) -> List<Change<Symbol>> {
   proved require branch.start.is_finite()
 
   claim are_on(result, branch.node, branch.start, branch.end)
+  claim every change in result { can_give(change.to) }
   claim can_apply(old sequence, result) and identical(applied(old sequence, result), sequence)
 
   var changes = List<Change<Symbol>>(), elapsed = 0.0

@@ -1,6 +1,6 @@
 import lineage { Tree }
 import random
-import ./helpers { estimate, islands, samples_of, village }
+import ./helpers { estimate, expect_equal_shares, islands, samples_of, village }
 
 fn small_tree(seed: Int) -> Tree {
   var rng = random.new(seed)
@@ -107,6 +107,21 @@ test "a symbol turns into each other one equally, however often the alphabet rep
   }
 }
 
+test "every symbol of a large alphabet turns into each other one equally" {
+  var rng = random.new(1)
+  alphabet = List.filled_by(20, i => i)
+  history = lineage.evolve(small_tree(1), alphabet, alphabet, 20.0, edit rng)
+  changes = history.changes.flat_map(branch => branch)
+  expect_equal_shares(changes.map(change => change.to), 20)
+  expect_equal_shares(changes.map(change => (change.to - change.from - 1).floor_mod(20)), 19)
+}
+
+test "two symbols are enough, and no others appear" (seed: Int) {
+  var rng = random.new(seed)
+  history = lineage.evolve(small_tree(seed), [7, 7, 7], [7, -2], 1.0, edit rng)
+  expect history.sequences.all(sequence => sequence.all(symbol => symbol is 7 | -2))
+}
+
 test "the same random numbers give the same changes" (seed: Int) {
   var rng = random.new(seed), same_rng = random.new(seed)
   words: List<Text> = ["in", "the", "beginning", "was", "the", "word"]
@@ -118,7 +133,8 @@ test "the same random numbers give the same changes" (seed: Int) {
 test "the alphabet has to hold the original's symbols, and something to change to" {
   var rng = random.new(1)
   tree = small_tree(1)
-  expect lineage.evolve(tree, "ACgT".bytes, "ACGT".bytes, 0.1, edit rng) fails :not_in_alphabet(2)
+  rate = each(0.1, 0.0)
+  expect lineage.evolve(tree, "ACgT".bytes, "ACGT".bytes, rate, edit rng) fails :not_in_alphabet(2)
   expect lineage.evolve(tree, "AA".bytes, "AA".bytes, 0.1, edit rng) fails :too_few_symbols
   expect lineage.evolve(tree, "AA".bytes, "AA".bytes, 0.0, edit rng) succeeds
   expect lineage.evolve(tree, "".bytes, "".bytes, 0.1, edit rng) succeeds
