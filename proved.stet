@@ -3,7 +3,7 @@
 
 import random { Rng }
 import ./lineage { Change, Tree }
-import ./src/history { applied }
+import ./src/history { applied, can_apply }
 
 // Evolves a sequence, and returns a node's sequence with the changes that led to it.
 fn trace_by_alphabet<Symbol: Owned + Copy + Key>(
@@ -16,24 +16,70 @@ fn trace_by_alphabet<Symbol: Owned + Copy + Key>(
 ) -> (List<Symbol>, List<Change<Symbol>>) {
   require node < tree.nodes.size
 
-  claim if succeeds { identical(applied(original, result.1), result.0) }
+  claim if succeeds {
+    can_apply(original, result.1) and identical(applied(original, result.1), result.0)
+  }
 
   history = lineage.evolve(tree, original, alphabet, rate, edit rng)
   (history.sequences[node], history.changes_to(node))
 }
 
-pub fn trace_each_kind(
+// The same with a caller's rule. All that a rule can do at each call is to return some symbol and
+// leave the Rng in some state, so a proof for any list of those `answers` covers every rule.
+fn trace_by_rule<Symbol: Owned + Copy + Equal>(
   tree: Tree,
-  bytes: ([u8], [u8]),
-  characters: ([Char], [Char]),
-  words: ([Text], [Text]),
-  numbers: ([Int], [Int]),
+  original: [Symbol],
+  answers: [(Symbol, Rng)],
+  rate: F64,
+  node: Size,
+  edit rng: Rng,
+) -> (List<Symbol>, List<Change<Symbol>>) {
+  require node < tree.nodes.size
+
+  claim if succeeds {
+    can_apply(original, result.1) and identical(applied(original, result.1), result.0)
+  }
+
+  var calls = 0
+  history = lineage.evolve_with(tree, original, rate, edit rng, (_, edit draws) => {
+    (symbol, state) = answers[calls]
+    calls += 1
+    draws = state
+    symbol
+  })
+
+  (history.sequences[node], history.changes_to(node))
+}
+
+pub data Input<Symbol: Owned> {
+  original: List<Symbol>,
+  alphabet: List<Symbol>,
+  answers: List<(Symbol, Rng)>,
+}
+
+fn trace_both_ways<Symbol: Owned + Copy + Key>(
+  tree: Tree,
+  input: Input<Symbol>,
   rate: F64,
   node: Size,
   edit rng: Rng,
 ) {
-  _ = trace_by_alphabet(tree, bytes.0, bytes.1, rate, node, edit rng)
-  _ = trace_by_alphabet(tree, characters.0, characters.1, rate, node, edit rng)
-  _ = trace_by_alphabet(tree, words.0, words.1, rate, node, edit rng)
-  _ = trace_by_alphabet(tree, numbers.0, numbers.1, rate, node, edit rng)
+  _ = trace_by_alphabet(tree, input.original, input.alphabet, rate, node, edit rng)
+  _ = trace_by_rule(tree, input.original, input.answers, rate, node, edit rng)
+}
+
+pub fn trace_each_kind(
+  tree: Tree,
+  bytes: Input<u8>,
+  characters: Input<Char>,
+  words: Input<Text>,
+  numbers: Input<Int>,
+  rate: F64,
+  node: Size,
+  edit rng: Rng,
+) {
+  trace_both_ways(tree, bytes, rate, node, edit rng)
+  trace_both_ways(tree, characters, rate, node, edit rng)
+  trace_both_ways(tree, words, rate, node, edit rng)
+  trace_both_ways(tree, numbers, rate, node, edit rng)
 }
