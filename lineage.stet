@@ -80,6 +80,19 @@ pub fn evolve<Symbol: Owned + Copy + Key>(
   // No symbol from outside the alphabet ever appears, even partway along a branch.
   claim if succeeds { result.has_only(alphabet) }
 
+  // Only a stray symbol, a lack of symbols to change to, or the rate can make it fail.
+  spec has_two_symbols = any a in alphabet {
+    any b in alphabet { a != b }
+  }
+
+  claim succeeds
+    == ((every symbol in original { alphabet.has(symbol) })
+      and (has_two_symbols or rate == 0.0 or original.is_empty())
+      and history.is_usable_rate(rate, original.size, old tree))
+  claim if fails :not_in_alphabet(position) {
+    position < original.size and not alphabet.has(original[position])
+  }
+
   symbols = Alphabet<Symbol>.new(alphabet)
   if original.find_where(symbol => not symbols.has(symbol)) is some(position) {
     fail EvolveError.not_in_alphabet(position)
@@ -116,6 +129,8 @@ pub fn evolve_with<Symbol: Owned + Copy + Equal>(
   claim if succeeds {
     identical(result.tree, old tree) and identical(result.sequences[result.tree.root()], original)
   }
+
+  claim succeeds == history.is_usable_rate(rate, original.size, old tree)
 
   history.scatter(tree, original, rate, edit rng, replacement, _ => true)
 }

@@ -10,6 +10,9 @@ pub type Alphabet<Symbol: Owned + Copy + Key> { symbols: List<Symbol>, numbers: 
 pub fn Alphabet.new(listed: [Symbol]) -> Alphabet<Symbol> {
   claim every symbol in listed { result.has(symbol) }
   claim every symbol in result.symbols { listed.has(symbol) }
+  claim (result.count() >= 2) == any a in listed {
+    any b in listed { a != b }
+  }
 
   var symbols = List<Symbol>(), numbers = Map<Symbol, Size>()
   for symbol in listed {

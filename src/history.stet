@@ -83,6 +83,8 @@ pub fn scatter<Symbol: Owned + Copy + Equal>(
     }
   }
 
+  claim succeeds == is_usable_rate(rate, original.size, old tree)
+
   if not (rate >= 0.0 and rate.is_finite()) { fail EvolveError.bad_rate }
   sequence_rate = rate * F64(original.size)
   if not sequence_rate * tree.total_length() <= F64(longest_list) {
@@ -145,6 +147,11 @@ fn mutate<Symbol: Owned + Copy + Equal>(
     changes.push(Change { branch: branch.node, date, position, from: sequence[position], to })
     sequence[position] = to
   }
+}
+
+// Whether a rate is valid, and gives at most 2^48 changes on average.
+pub spec fn is_usable_rate(rate: F64, symbol_count: Size, tree: Tree) -> Bool {
+  0.0 <= rate < F64.infinity() and rate * F64(symbol_count) * tree.total_length() <= F64(1 << 48)
 }
 
 // The sequence after each change in turn has put its new symbol at its position.
