@@ -26,6 +26,33 @@ test "each branch and each position gets its share of the changes" {
   }
 }
 
+test "changes are spread evenly along each branch, and over a long sequence" {
+  tree = small_tree(1)
+  var rng = random.new(1)
+  history = lineage.evolve(tree, List.filled(100_000, u8('A')), "ACGT".bytes, 0.002, edit rng)
+  changes = history.changes.flat_map(branch => branch)
+  expect_equal_shares(changes.map(change => change.position / 10_000), 10)
+
+  tenths = changes.map(change => {
+    remaining = (tree.nodes[change.branch].date - change.date) / tree.branch_length(change.branch)
+    (10.0 * remaining).floor().to_int_clamped(0, 9)
+  })
+
+  expect_equal_shares(tenths, 10)
+}
+
+test "a chance that a rule passes up doesn't cost the later ones" {
+  tree = small_tree(1)
+  var rng = random.new(1)
+  counts = List.filled_by(1000, _ => {
+    // Only the last of the three symbols can change.
+    history = lineage.evolve_with(tree, [0, 0, 1], 0.2, edit rng, (n, edit _) => -n)
+    F64(history.changes.sum(changes => changes.size))
+  })
+
+  expect estimate(counts).fits(0.2 * tree.total_length())
+}
+
 test "a symbol that's replaced by itself hasn't changed" {
   var rng = random.new(1)
   words: List<Text> = ["the", "sea", "the", "sky"]
