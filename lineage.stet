@@ -1,6 +1,7 @@
 // Family trees grown backward, and related sequences with a known history.
 //
 // `grow` makes a tree, and `evolve` passes a sequence down it. README.md has an example.
+// They say `uses nothing`, so neither a clock nor other random numbers can get into a history.
 
 pub module
 
@@ -33,7 +34,7 @@ pub type EvolveError = history.EvolveError
 // Time and memory follow the number of samples and of moves between populations. If lineages may
 // move very often before they meet, `max_moves` makes the call give up after that many.
 pub fn grow(world: World, samples: [Sample], edit rng: Rng, max_moves: Size? = none) -> Tree
-    fails GrowError {
+    fails GrowError uses nothing {
   // The leaves are the caller's samples, in order. Tree's own claims cover its shape.
   claim if succeeds {
     result.sample_count == samples.size and every i, sample in samples {
@@ -72,7 +73,7 @@ pub fn evolve<Symbol: Owned + Copy + Key>(
   alphabet: [Symbol],
   rate: F64,
   edit rng: Rng,
-) -> History<Symbol> fails EvolveError {
+) -> History<Symbol> fails EvolveError uses nothing {
   claim if succeeds {
     identical(result.tree, old tree) and identical(result.sequences[result.tree.root()], original)
   }
@@ -125,7 +126,7 @@ pub fn evolve_with<Symbol: Owned + Copy + Equal>(
   rate: F64,
   edit rng: Rng,
   replacement: fn(Symbol, edit Rng) -> Symbol,
-) -> History<Symbol> fails EvolveError {
+) -> History<Symbol> fails EvolveError uses nothing {
   claim if succeeds {
     identical(result.tree, old tree) and identical(result.sequences[result.tree.root()], original)
   }

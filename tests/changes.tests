@@ -157,6 +157,23 @@ test "the same random numbers give the same changes" (seed: Int) {
   expect first.changes == second.changes and first.sequences == second.sequences
 }
 
+test "a caller's rule draws from the caller's Rng, and may use ports of its own" (seed: Int) {
+  var rng = random.new(seed), same_rng = random.new(seed)
+  first = drawn_symbols(edit rng)
+  expect first == drawn_symbols(edit same_rng) and first != drawn_symbols(edit rng)
+  expect Set.of(first).size == first.size
+}
+
+// Returns each change's new symbol, which is a fresh draw of 64 bits.
+fn drawn_symbols(edit rng: random.Rng) -> List<u64> {
+  history = lineage.evolve_with(small_tree(1), [u64(0)], 1.0, edit rng, (_, edit draws) => {
+    _ = Clock.now()
+    draws.next()
+  })
+
+  history.changes.flat_map(changes => changes.map(change => change.to))
+}
+
 test "the alphabet has to hold the original's symbols, and something to change to" {
   var rng = random.new(1)
   tree = small_tree(1)
