@@ -60,6 +60,11 @@ pub fn grow(world: World, samples: [Sample], edit rng: Rng, max_moves: Size? = n
     error is :never_meet(_, _) | :out_of_range | :too_many_moves(_)
   }
 
+  // A tree never has more moves than the caller allowed.
+  claim if succeeds and max_moves is some(limit) {
+    result.nodes.sum(node => node.moves.size) <= limit
+  }
+
   growth.grow(worlds.make_plan(world, samples), edit rng, max_moves)
 }
 

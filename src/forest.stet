@@ -71,6 +71,7 @@ pub fn Forest.merge(edit self, population: Size, slot: Size, other_slot: Size) {
   require slot != other_slot, @now.is_finite()
 
   claim @keeps_trails(old self) and @has_same_clock_and_samples(old self)
+  claim count_moves(@nodes) == count_moves(old @nodes)
 
   left = @lineages[population][slot]
   right = @lineages[population][other_slot]

@@ -3,7 +3,7 @@
 
 import random { Rng }
 import ./sizes { Period }
-import ./tree { Forest, Tree }
+import ./tree { Forest, Tree, count_moves }
 import ./waits
 import ./weights { Weights }
 import ./world { GrowError, Plan }
@@ -15,6 +15,7 @@ pub fn grow(plan: Plan, edit rng: Rng, max_moves: Size?) -> Tree {
     result.sample_count == plan.tips.size and plan.is_followed_by(result.nodes)
   }
 
+  claim if succeeds and max_moves is some(limit) { count_moves(result.nodes) <= limit }
   claim if fails error { error is :out_of_range | :too_many_moves(_) }
 
   var forest = Forest.new(plan.tips, plan.routes.size)
@@ -22,6 +23,7 @@ pub fn grow(plan: Plan, edit rng: Rng, max_moves: Size?) -> Tree {
   appointments = schedule(plan)
   for at, appointment in appointments {
     invariant at == appointments.size or appointments[at].date <= forest.now
+    invariant process.has_counted(forest) and process.max_moves == max_moves
 
     process.run_until(appointment.date, plan, edit forest, edit rng)
     forest.go_back_to(appointment.date)
@@ -98,7 +100,9 @@ fn Process.new(plan: Plan, max_moves: Size?) -> Process {
 // Draws the events back to the date `end`, or until the tree is complete.
 fn Process.run_until(edit self, end: F64, plan: Plan, edit forest: Forest, edit rng: Rng) {
   proved require end <= forest.now and plan.is_followed_by(forest.nodes)
+  proved require @has_counted(forest)
 
+  claim @has_counted(forest)
   claim end <= forest.now and plan.is_followed_by(forest.nodes)
   claim forest.sample_count == (old forest).sample_count
   claim if fails error { error is :out_of_range | :too_many_moves(_) }
@@ -109,6 +113,7 @@ fn Process.run_until(edit self, end: F64, plan: Plan, edit forest: Forest, edit 
   while not forest.is_complete() and @rates.total() != 0.0 {
     invariant end <= forest.now and plan.is_followed_by(forest.nodes)
     invariant forest.sample_count == (old forest).sample_count
+    invariant @has_counted(forest)
     invariant elapsed >= 0.0 and forest.now == start - elapsed
 
     if not @rates.total().is_finite() { fail GrowError.out_of_range }
@@ -124,7 +129,9 @@ fn Process.run_until(edit self, end: F64, plan: Plan, edit forest: Forest, edit 
 
 fn Process.draw_event(edit self, plan: Plan, edit forest: Forest, edit rng: Rng) {
   proved require plan.is_followed_by(forest.nodes)
+  proved require @has_counted(forest)
 
+  claim @has_counted(forest)
   claim plan.is_followed_by(forest.nodes) and forest.has_same_clock_and_samples(old forest)
 
   choice = @rates.pick(rng.float())
@@ -137,6 +144,7 @@ fn Process.draw_event(edit self, plan: Plan, edit forest: Forest, edit rng: Rng)
 
 fn Process.merge_in(edit self, population: Size, edit forest: Forest, edit rng: Rng) {
   claim forest.keeps_trails(old forest) and forest.has_same_clock_and_samples(old forest)
+  claim count_moves(forest.nodes) == count_moves((old forest).nodes)
 
   // The merge was proposed at the rate for the period's smallest size. Keeping just this share of
   // the proposals gives exactly the rate for the size at this date.
@@ -152,7 +160,9 @@ fn Process.merge_in(edit self, population: Size, edit forest: Forest, edit rng: 
 
 fn Process.move_from(edit self, population: Size, plan: Plan, edit forest: Forest, edit rng: Rng) {
   proved require plan.is_followed_by(forest.nodes)
+  proved require @has_counted(forest)
 
+  claim @has_counted(forest)
   claim plan.is_followed_by(forest.nodes) and forest.has_same_clock_and_samples(old forest)
 
   if @move_count == @max_moves { fail GrowError.too_many_moves(@move_count) }
@@ -175,4 +185,9 @@ fn Process.refresh(edit self, population: Size, forest: Forest) {
 spec fn Appointment.is_from(self, plan: Plan) -> Bool {
   not @date.is_nan()
     and if @event is :sample(sample) { sample < plan.tips.size and @date == plan.tips[sample].date }
+}
+
+// Whether each move so far has been counted once, and they're within the caller's limit.
+spec fn Process.has_counted(self, forest: Forest) -> Bool {
+  @move_count == count_moves(forest.nodes) and if @max_moves is some(limit) { @move_count <= limit }
 }

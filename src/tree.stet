@@ -75,6 +75,8 @@ pub spec fn Tree.is_path_to(self, node: Int, path: [Size]) -> Bool {
     and every i in 1..path.size { @nodes[path[i]].parent == path[i - 1] }
 }
 
+pub spec fn count_moves(nodes: [Node]) -> Int { nodes.sum(node => node.moves.size) }
+
 // Where a node's lineage is once it has been traced back through this many of its moves.
 pub spec fn Node.population_at(self, move_count: Int) -> Int {
   if @moves.get(move_count - 1) is some(move) { move.from } else { @population }
