@@ -49,6 +49,11 @@ fn population(place: Place, sizes: Sizes) -> Population {
 
 // Follows each sample's lineage back to the root, as someone checking a tree by hand would.
 fn expect_true_history(tree: Tree, world: World, samples: [Sample]) {
+  // The ancestors are numbered from the latest to the earliest.
+  for node in tree.sample_count..tree.root() {
+    expect tree.nodes[node + 1].date <= tree.nodes[node].date
+  }
+
   for start, sample in samples {
     var node = start, place = copy sample.population, date = sample.date
     loop {
