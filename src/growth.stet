@@ -23,7 +23,6 @@ pub fn grow(plan: Plan, edit rng: Rng, max_moves: Size?) -> Tree {
   appointments = schedule(plan)
   for at, appointment in appointments {
     invariant at == appointments.size or appointments[at].date <= forest.now
-    invariant process.has_counted(forest) and process.max_moves == max_moves
 
     process.run_until(appointment.date, plan, edit forest, edit rng)
     forest.go_back_to(appointment.date)

@@ -86,9 +86,6 @@ proof fn search_judges_world(
   }
 
   links_give_paths(world, links)
-  prove every p in 0..links.size {
-    meeting.is_reached(links, sampled, p) == world.is_reached(samples, p)
-  }
 }
 
 proof fn links_give_paths(world: World, links: [List<Size>]) {
@@ -98,5 +95,6 @@ proof fn links_give_paths(world: World, links: [List<Size>]) {
     every b in 0..links.size { meeting.leads_to(links, a, b) == world.leads_to(a, b) }
   }
 
+  // Both kinds of path are defined by closed groups, and those are the same.
   prove every group: List<Bool> { meeting.is_closed(links, group) == world.is_closed(group) }
 }

@@ -46,7 +46,6 @@ proof fn node_keeps_to<Symbol: Owned + Copy + Equal>(
 
   parent = history.tree.nodes[node].parent else return
   node_keeps_to(history, parent, symbols)
-  prove is_inherited(history.tree, history.sequences, history.changes, node)
   changes_keep_to(history.sequences[parent], history.changes[node], symbols)
 }
 

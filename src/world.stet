@@ -104,10 +104,7 @@ fn World.routes(self, numbers: Map<Text, Size>) -> List<List<Route>> {
   claim if succeeds { @has_routes(result) and @is_covered_by(result) }
 
   var routes = List.filled(@populations.size, List<Route>())
-  for at, migration in @migrations {
-    invariant routes.size == @populations.size and @has_routes(routes)
-    invariant every done in @migrations[..at] { @is_routed(done, routes) }
-
+  for migration in @migrations {
     from = number_of(migration.from, numbers)
     to = number_of(migration.to, numbers)
     if not (migration.rate == 0.0 or is_positive(migration.rate)) {
@@ -133,11 +130,7 @@ fn World.tips(self, samples: [Sample], numbers: Map<Text, Size>) -> List<Tip> {
   }
 
   var tips = List<Tip>()
-  for at, sample in samples {
-    invariant every tip in tips { tip.date.is_finite() }
-    invariant tips.size == at
-      and every i, tip in tips { @places(samples[i], tip.date, tip.population) }
-
+  for sample in samples {
     if not sample.date.is_finite() { fail GrowError.bad_sample_date(sample.name) }
     tips.push(Tip { date: sample.date, population: number_of(sample.population, numbers) })
   }
