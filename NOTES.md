@@ -18,7 +18,8 @@
 4. Applying the changes along a sample's branch path to the original gives exactly its sequence.
 5. I'm told about populations that can never meet, and am not left waiting. A world whose lineages are
    sure to meet isn't refused for that.
-6. Merges, moves and changes are as frequent as my sizes and rates say.
+6. Merges, moves and changes are as frequent as my sizes and rates say. Each lineage in a population is
+   as likely to move or merge as any other.
 7. The same input and the same random numbers give the same history.
 
 ## Other rules
@@ -31,8 +32,10 @@
 - Sizes and the length of a generation are finite and above 0, rates are finite and at least 0, and
   dates are finite. If they're so extreme that a rate, a date or the tree's length overflows, `grow`
   fails with `out_of_range`.
-- `evolve` refuses an original that has a symbol outside the alphabet, and an alphabet of one symbol if
-  anything could change. It and `evolve_with` refuse a rate that would give over 2^48 changes.
+- A run that needs exactly `max_moves` moves succeeds, with the tree that it would give with no limit.
+- `evolve` refuses an original that has a symbol outside the alphabet, even at a rate of 0. It refuses an
+  alphabet of one symbol unless the rate is 0 or the original is empty. It and `evolve_with` refuse a
+  rate that would give over 2^48 changes.
 - Every change is recorded, even one that a later change undoes.
 - In Newick text, ancestors have no labels, and a name is quoted unless it has only ASCII letters,
   digits, dots and hyphens.
