@@ -41,6 +41,18 @@ test "changes are spread evenly along each branch, and over a long sequence" {
   expect_equal_shares(tenths, 10)
 }
 
+test "short branches get their share of the changes at large dates" {
+  // These are microseconds since 1970, which are rounded to a quarter.
+  var rng = random.new(1)
+  tree = lineage.grow(village(100.0), samples_of(1000, "a", 1.7e15), edit rng)
+  counts = List.filled_by(50, _ => {
+    history = lineage.evolve(tree, "ACGT".bytes, "ACGT".bytes, 0.25, edit rng)
+    F64(history.changes.sum(changes => changes.size))
+  })
+
+  expect estimate(counts).fits(tree.total_length())
+}
+
 test "a chance that a rule passes up doesn't cost the later ones" {
   tree = small_tree(1)
   var rng = random.new(1)

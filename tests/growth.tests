@@ -180,6 +180,14 @@ test "a bottleneck hurries merges only while it lasts" {
   expect_hazards(world, [(50.0, 0.25), (55.0, 0.75), (60.0, 1.25), (160.0, 2.25)])
 }
 
+test "a bottleneck has its full effect, even between two neighboring dates" {
+  // No date lies between these two.
+  (start, end) = (1e18 - 128.0, 1e18)
+  world = resized_village(1e12, [Resize { date: start, size: 128.0 }])
+  trees = many_trees(world, samples_of(2, "a", end))
+  expect estimate(trees.map(tree => F64(Int(root_date(tree) < start)))).fits((-1.0).exp())
+}
+
 test "merges follow exponential growth and decline" {
   (past, present) = each((20.0, 2000.0), (2000.0, 20.0), (100.0, 190.0))
   world = resized_village(past, [Resize { since: -100.0, date: 0.0, size: present }])
