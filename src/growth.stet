@@ -106,21 +106,22 @@ fn Process.run_until(edit self, end: F64, plan: Plan, edit forest: Forest, edit 
   claim forest.sample_count == (old forest).sample_count
   claim if fails error { error is :out_of_range | :too_many_moves(_) }
 
-  // The waits are added up apart from the date, since a large date could absorb each one of them.
+  // The waits are added up and judged apart from the date, since a large date would round them.
   start = forest.now
   var elapsed = 0.0
   while not forest.is_complete() and @rates.total() != 0.0 {
     invariant end <= forest.now and plan.is_followed_by(forest.nodes)
     invariant forest.sample_count == (old forest).sample_count
     invariant @has_counted(forest)
-    invariant elapsed >= 0.0 and forest.now == start - elapsed
+    invariant elapsed >= 0.0 and start - elapsed <= forest.now
 
     if not @rates.total().is_finite() { fail GrowError.out_of_range }
     elapsed += waits.draw(@rates.total(), edit rng)
-    date = start - elapsed
 
     // Waits have no memory, so one that passes the end can be dropped.
-    if not date > end { return }
+    if not elapsed < start - end { return }
+    date = max(start - elapsed, end)  // It can't round past the end, but the proof can't see that.
+    if not date.is_finite() { fail GrowError.out_of_range }
     forest.go_back_to(date)
     @draw_event(plan, edit forest, edit rng)
   }

@@ -112,6 +112,9 @@ pub fn scatter<Symbol: Owned + Copy + Equal>(
 
 data Branch { node: Size, start: F64, end: F64 }
 
+// A branch's dates come before its end, so one that would round up to that is rounded down.
+fn Branch.date_after(self, elapsed: F64) -> F64 { min(@start + elapsed, @end.nextafter(@start)) }
+
 // Takes a sequence down one branch, and returns the changes that it underwent.
 fn mutate<Symbol: Owned + Copy + Equal>(
   edit sequence: List<Symbol>,
@@ -131,14 +134,14 @@ fn mutate<Symbol: Owned + Copy + Equal>(
   if sequence_rate == 0.0 { return changes }
   loop {
     invariant elapsed >= 0.0
-    invariant changes.is_empty() or changes[changes.size - 1].date <= branch.start + elapsed
+    invariant changes.is_empty() or changes[changes.size - 1].date <= branch.date_after(elapsed)
     invariant can_apply(old sequence, changes)
     invariant identical(applied(old sequence, changes), sequence)
 
     elapsed += waits.draw(sequence_rate, edit rng)
-    date = branch.start + elapsed
-    if not date < branch.end { return changes }
-    prove branch.start <= date
+    if not elapsed < branch.end - branch.start { return changes }
+    date = branch.date_after(elapsed)
+    prove branch.start <= date < branch.end
     prove changes.is_empty() or changes[changes.size - 1].date <= date
 
     position = rng.below(sequence.size)

@@ -151,7 +151,7 @@ test "time passes even when each wait is too short to change the date" {
   expect root_date(lineage.grow(islands(1.0, 1.0), samples, edit rng)) <= 1e18 - 1024.0
 }
 
-test "a rate or a length that overflows is reported" {
+test "a rate, a date or a length that overflows is reported" {
   var rng = random.new(1)
   expect lineage.grow(village(1e-320), samples_of(2, "a"), edit rng) fails :out_of_range
 
@@ -160,6 +160,9 @@ test "a rate or a length that overflows is reported" {
 
   far_apart = samples_of(1, "a", 1e308) + samples_of(1, "a", -1e308)
   expect lineage.grow(village(1.0), far_apart, edit rng) fails :out_of_range
+
+  earliest = samples_of(2, "a", F64.min_value())
+  expect lineage.grow(village(1e300), earliest, edit rng) fails :out_of_range
 }
 
 fn resized_village(size: F64, resizes: [Resize]) -> World {
