@@ -212,6 +212,19 @@ test "samples can be taken partway through a change, and later changes don't mat
   expect_hazards(resized_village(10.0, resizes), [(50.0, (growth * 50.0).expm1() / growth / 100.0)])
 }
 
+test "a population can die out on the date of its last samples" {
+  // A size can't be 0, so this is the nearest that a caller can say.
+  world = resized_village(100.0, [Resize { date: 1900.0, size: F64.smallest_normal() }])
+  expect grow_from(1, world, samples_of(5, "a", 1900.0)) succeeds
+}
+
+test "migration can be endlessly fast where no lineage goes" {
+  var world = islands(10.0, 0.0)
+  world.populations[1].resizes = [Resize { date: 5.0, size: 2.0 }]
+  world.migrations = List.filled(2, Migration { from: "a", to: "b", rate: F64.max_value() })
+  expect grow_from(1, world, samples_of(5, "a")) succeeds
+}
+
 test "a tree is written in Newick under its samples' names" {
   var rng = random.new(1)
   samples = samples_of(1, "a", -2.5) + samples_of(1, "b")
