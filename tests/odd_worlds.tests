@@ -2,6 +2,7 @@
 
 import lineage { Migration, Population, Resize, Sample, Tree, World }
 import random
+import ./helpers { grow_from, islands, samples_of }
 
 type Place = a | b | c
 
@@ -103,6 +104,31 @@ fn Draft.has_extreme_amount(self) -> Bool {
   amounts = @routes.map(route => route.2)
     + @sizes.flat_map(sizes => sizes.resizes.map(resize => resize.1) + [sizes.first])
   amounts.has(:least) or amounts.has(:most)
+}
+
+// Numbers that lineages from date 0 in "a" and "b" never meet: the sizes of those two from that
+// date on, and the sizes and immigration of a colony that sends nobody back.
+data Unmet { later_sizes: [Amount; 2], colony_sizes: [Amount; 2], colony_rates: [Amount; 8] }
+
+fn Unmet.world(self) -> World {
+  var world = islands(10.0, 0.1)
+  for i, size in @later_sizes {
+    world.populations[i].resizes.push(Resize { date: 0.0, size: size.value })
+  }
+
+  resizes: List<Resize> = [Resize { date: -1.0, size: @colony_sizes[1].value }]
+  world.populations.push(Population { name: "c", size: @colony_sizes[0].value, resizes })
+  for rate in @colony_rates {
+    world.migrations.push(Migration { from: "a", to: "c", rate: rate.value })
+  }
+
+  world
+}
+
+test "sizes and rates that no lineage meets make no difference" (unmet: Unmet, seed: Int) {
+  plain = Unmet { later_sizes: [:one; 2], colony_sizes: [:one; 2], colony_rates: [:one; 8] }
+  samples = samples_of(3, "a") + samples_of(2, "b") + samples_of(2, "b", -3.0)
+  expect grow_from(seed, unmet.world(), samples) == grow_from(seed, plain.world(), samples)
 }
 
 test "any numbers at all give a tree or a refusal" (
