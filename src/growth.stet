@@ -115,13 +115,14 @@ fn Process.run_until(edit self, end: F64, plan: Plan, edit forest: Forest, edit 
     invariant @has_counted(forest)
     invariant elapsed >= 0.0 and start - elapsed <= forest.now
 
-    if not @rates.total().is_finite() { fail GrowError.out_of_range }
     elapsed += waits.draw(@rates.total(), edit rng)
 
     // Waits have no memory, so one that passes the end can be dropped.
     if not elapsed < start - end { return }
     date = max(start - elapsed, end)  // It can't round past the end, but the proof can't see that.
-    if not date.is_finite() { fail GrowError.out_of_range }
+
+    // A rate that overflowed only matters now, since one that lasts no time brings no event.
+    if not (date.is_finite() and @rates.total().is_finite()) { fail GrowError.out_of_range }
     forest.go_back_to(date)
     @draw_event(plan, edit forest, edit rng)
   }
@@ -179,7 +180,10 @@ fn Process.refresh(edit self, population: Size, forest: Forest) {
   count = F64(forest.lineages[population].size)
   pairs = count * (count - 1.0) / 2.0
   @rates.set(2 * population, pairs / @periods[population].smallest_size() / @generation)
-  @rates.set(2 * population + 1, count * @route_rates[population].total())
+
+  // The routes' total may have overflowed, and 0 times infinity isn't 0.
+  move_rate = if count == 0.0 { 0.0 } else { count * @route_rates[population].total() }
+  @rates.set(2 * population + 1, move_rate)
 }
 
 spec fn Appointment.is_from(self, plan: Plan) -> Bool {
