@@ -54,6 +54,9 @@ pub fn grow(world: World, samples: [Sample], edit rng: Rng, max_moves: Size? = n
   claim (fails :never_meet(_, _)) == (world.is_valid_with(samples) and world.can_strand(samples))
   claim if fails :never_meet(a, b) { world.can_strand_in_named(samples, a, b) }
 
+  // Those two would allow a call that never ends. This doesn't, since `make_plan` always ends.
+  claim before growth.grow { not world.can_strand(samples) }
+
   // Invalid input never gives a tree, and valid input is never called invalid.
   claim if succeeds { world.is_valid_with(samples) }
   claim if world.is_valid_with(samples) and fails error {
@@ -64,6 +67,9 @@ pub fn grow(world: World, samples: [Sample], edit rng: Rng, max_moves: Size? = n
   claim if succeeds and max_moves is some(limit) {
     result.nodes.sum(node => node.moves.size) <= limit
   }
+
+  // There's no limit on moves but the caller's.
+  claim if fails :too_many_moves(limit) { max_moves == limit }
 
   growth.grow(worlds.make_plan(world, samples), edit rng, max_moves)
 }

@@ -17,6 +17,7 @@ pub fn grow(plan: Plan, edit rng: Rng, max_moves: Size?) -> Tree {
 
   claim if succeeds and max_moves is some(limit) { count_moves(result.nodes) <= limit }
   claim if fails error { error is :out_of_range | :too_many_moves(_) }
+  claim if fails :too_many_moves(limit) { max_moves == limit }
 
   var forest = Forest.new(plan.tips, plan.routes.size)
   var process = Process.new(plan, max_moves)
@@ -105,6 +106,7 @@ fn Process.run_until(edit self, end: F64, plan: Plan, edit forest: Forest, edit 
   claim end <= forest.now and plan.is_followed_by(forest.nodes)
   claim forest.sample_count == (old forest).sample_count
   claim if fails error { error is :out_of_range | :too_many_moves(_) }
+  claim if fails :too_many_moves(limit) { @max_moves == limit and @move_count == limit }
 
   // The waits are added up and judged apart from the date, since a large date would round them.
   start = forest.now

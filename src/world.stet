@@ -78,6 +78,7 @@ pub fn make_plan(world: World, samples: [Sample]) -> Plan {
   claim succeeds == (world.is_valid_with(samples) and not world.can_strand(samples))
   claim (fails :never_meet(_, _)) == (world.is_valid_with(samples) and world.can_strand(samples))
   claim if fails :never_meet(a, b) { world.can_strand_in_named(samples, a, b) }
+  claim terminates
 
   if samples.is_empty() { fail GrowError.no_samples }
   if not is_positive(world.generation) { fail GrowError.bad_generation }
