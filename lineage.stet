@@ -63,6 +63,9 @@ pub fn grow(world: World, samples: [Sample], edit rng: Rng, max_moves: Size? = n
     error is :never_meet(_, _) | :out_of_range | :too_many_moves(_)
   }
 
+  // A complaint about the input names something that's really wrong with it.
+  claim if fails error { world.bears_out(error, samples) }
+
   // A tree never has more moves than the caller allowed.
   claim if succeeds and max_moves is some(limit) {
     result.nodes.sum(node => node.moves.size) <= limit

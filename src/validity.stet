@@ -11,6 +11,50 @@ pub spec fn World.is_valid_with(self, samples: [Sample]) -> Bool {
     and every sample in samples { sample.is_valid_in(self) }
 }
 
+// Whether the input has the fault that this error names. If it names none, the input has none.
+pub spec fn World.bears_out(self, error: GrowError, samples: [Sample]) -> Bool {
+  match error {
+    :no_samples => samples.is_empty()
+    :bad_generation => not 0.0 < @generation < F64.infinity()
+    :duplicate_population(name) => @repeats_name(name)
+    :unknown_population(name) => not @has_population(name)
+      and ((any sample in samples { sample.population == name })
+        or any migration in @migrations { migration.from == name or migration.to == name })
+    :bad_size(name) => any population in @populations {
+      population.name == name and population.has_bad_size()
+    }
+    :bad_resize(name, index) => any population in @populations {
+      population.name == name and population.has_bad_dates_at(index)
+    }
+    :bad_migration_rate(from, to) => any migration in @migrations {
+      migration.from == from and migration.to == to and not 0.0 <= migration.rate < F64.infinity()
+    }
+    :bad_sample_date(name) => any sample in samples {
+      sample.name == name and not sample.date.is_finite()
+    }
+    :never_meet(_, _) | :too_many_moves(_) | :out_of_range => @is_valid_with(samples)
+  }
+}
+
+pub spec fn World.repeats_name(self, name: Str) -> Bool {
+  any j in 0..@populations.size {
+    any i in 0..j { @is_named(i, name) and @is_named(j, name) }
+  }
+}
+
+pub spec fn Population.has_bad_size(self) -> Bool {
+  not 0.0 < @size < F64.infinity()
+    or any resize in @resizes { not 0.0 < resize.size < F64.infinity() }
+}
+
+// Whether this resize's dates aren't finite, or aren't in order.
+pub spec fn Population.has_bad_dates_at(self, index: Int) -> Bool {
+  resize = @resizes.get(index) else return false
+  start = resize.since else resize.date
+  not (start <= resize.date and (resize.date - start).is_finite())
+    or (@resizes.get(index - 1) is some(previous) and start < previous.date)
+}
+
 pub spec fn Population.is_valid(self) -> Bool {
   0.0 < @size < F64.infinity()
     and (every resize in @resizes { is_valid_resize(resize) })

@@ -78,6 +78,7 @@ pub fn make_plan(world: World, samples: [Sample]) -> Plan {
   claim succeeds == (world.is_valid_with(samples) and not world.can_strand(samples))
   claim (fails :never_meet(_, _)) == (world.is_valid_with(samples) and world.can_strand(samples))
   claim if fails :never_meet(a, b) { world.can_strand_in_named(samples, a, b) }
+  claim if fails error { world.bears_out(error, samples) }
   claim terminates
 
   if samples.is_empty() { fail GrowError.no_samples }
@@ -171,6 +172,7 @@ fn Population.check(self) {
 fn World.population_numbers(self) -> Map<Text, Size> {
   claim succeeds == @has_different_names()
   claim if succeeds { @has_numbers(result) }
+  claim if fails error { error is :duplicate_population(name) and @repeats_name(name) }
 
   var numbers = Map<Text, Size>()
   for number, population in @populations {
