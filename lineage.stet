@@ -104,8 +104,15 @@ pub fn evolve<Symbol: Owned + Copy + Key>(
     == ((every symbol in original { alphabet.has(symbol) })
       and (has_two_symbols or rate == 0.0 or original.is_empty())
       and history.is_usable_rate(rate, original.size, old tree))
-  claim if fails :not_in_alphabet(position) {
-    position < original.size and not alphabet.has(original[position])
+
+  // It names a fault that's really there.
+  claim if fails error {
+    match error {
+      :not_in_alphabet(position) =>
+        position < original.size and not alphabet.has(original[position])
+      :too_few_symbols => not has_two_symbols
+      :bad_rate | :too_many_changes => history.is_rate_error(error, rate, original.size, old tree)
+    }
   }
 
   symbols = Alphabet<Symbol>.new(alphabet)
@@ -146,6 +153,7 @@ pub fn evolve_with<Symbol: Owned + Copy + Equal>(
   }
 
   claim succeeds == history.is_usable_rate(rate, original.size, old tree)
+  claim if fails error { history.is_rate_error(error, rate, original.size, old tree) }
 
   history.scatter(tree, original, rate, edit rng, replacement, _ => true)
 }

@@ -84,6 +84,7 @@ pub fn scatter<Symbol: Owned + Copy + Equal>(
   }
 
   claim succeeds == is_usable_rate(rate, original.size, old tree)
+  claim if fails error { is_rate_error(error, rate, original.size, old tree) }
 
   if not (rate >= 0.0 and rate.is_finite()) { fail EvolveError.bad_rate }
   sequence_rate = rate * F64(original.size)
@@ -155,6 +156,12 @@ fn mutate<Symbol: Owned + Copy + Equal>(
 // Whether a rate is valid, and gives at most 2^48 changes on average.
 pub spec fn is_usable_rate(rate: F64, symbol_count: Size, tree: Tree) -> Bool {
   0.0 <= rate < F64.infinity() and rate * F64(symbol_count) * tree.total_length() <= F64(1 << 48)
+}
+
+// Whether a rate is unusable, and this error says why.
+pub spec fn is_rate_error(error: EvolveError, rate: F64, symbol_count: Size, tree: Tree) -> Bool {
+  not is_usable_rate(rate, symbol_count, tree)
+    and if 0.0 <= rate < F64.infinity() { error is :too_many_changes } else { error is :bad_rate }
 }
 
 // The sequence after each change in turn has put its new symbol at its position.
