@@ -212,6 +212,30 @@ test "samples can be taken partway through a change, and later changes don't mat
   expect_hazards(resized_village(10.0, resizes), [(50.0, (growth * 50.0).expm1() / growth / 100.0)])
 }
 
+test "each of many populations follows its own sizes" {
+  home = each(0..7)
+  var world = World {
+    populations: List.filled_by(7, i => Population {
+      name: "other {i}",
+      size: 3.0,
+      resizes: [Resize { since: -90.0, date: -10.0 * F64(i), size: 20.0 }],
+    }),
+  }
+
+  resizes = [Resize { since: -100.0, date: 0.0, size: 400.0 }]
+  world.populations[home] = Population { name: "a", size: 50.0, resizes }
+  hazard = 7.0 / ((8.0).ln() / 100.0) / 400.0
+  expect_hazards(world, [(100.0, hazard), (150.0, hazard + 1.0)])
+}
+
+test "nothing is traced back beyond the root, even if the sizes go on changing" (seed: Int) {
+  var world = islands(1.0, 5.0)
+  world.populations[0].resizes =
+    List.filled_by(200, i => Resize { date: 0.1 * F64(i - 200), size: 1.0 + F64(i % 2) })
+  tree = grow_from(seed, world, samples_of(3, "a"))
+  expect tree.nodes[tree.root()].moves.is_empty()
+}
+
 test "a population can die out on the date of its last samples" {
   // A size can't be 0, so this is the nearest that a caller can say.
   world = resized_village(100.0, [Resize { date: 1900.0, size: F64.smallest_normal() }])
