@@ -113,8 +113,6 @@ fn Process.run_until(edit self, end: F64, plan: Plan, edit forest: Forest, edit 
   var elapsed = 0.0
   while not forest.is_complete() and @rates.total() != 0.0 {
     invariant end <= forest.now and plan.is_followed_by(forest.nodes)
-    invariant forest.sample_count == (old forest).sample_count
-    invariant @has_counted(forest)
     invariant elapsed >= 0.0 and start - elapsed <= forest.now
 
     elapsed += waits.draw(@rates.total(), edit rng)

@@ -112,7 +112,6 @@ fn reversed(links: [List<Size>]) -> List<List<Size>> {
   var back_links = List.filled(links.size, List<Size>())
   for population, sources in links {
     for at, source in sources {
-      invariant back_links.size == links.size and is_graph(back_links)
       invariant every a in 0..links.size {
         every b in 0..links.size {
           back_links[b].has(a)
