@@ -5,6 +5,14 @@
   have no contact. Its samples may merge in the colony, or be stranded one in each homeland. Such a
   world is refused for every seed, and the two homelands are named. Keeping only the lucky runs would
   give trees that are too short, and nobody would be told.
+- **Should `grow` give up by default?** With no `max_moves`, lineages that can meet are followed however
+  long it takes. Two islands of a billion with a migration rate of 1 need billions of moves, and fill
+  memory. A default limit would report that, but would refuse some runs that fit. `evolve` likewise
+  takes rates whose changes won't fit in memory.
+- **Should dates that are too coarse be refused?** Near 1e18 they're 128 apart. A population of 5 then
+  gives a tree of length 0 and identical sequences, and a gradual resize that's over in a few such gaps
+  has the wrong sizes. That's accepted. Failing with `out_of_range` would need a rule for how much
+  rounding is too much.
 - **What is a change?** One symbol replaces another. Nothing is inserted or deleted, so all the
   sequences stay aligned. The spec lists no rate of change or alphabet, so the caller gives those too.
 - **Do migration rates change over time?** The spec says that only of sizes, so they don't.
@@ -30,12 +38,14 @@
 - Populations need different names. Samples don't, since their names are only labels.
 - Resizes can share a date, and then the last one holds. They can't overlap.
 - Sizes and the length of a generation are finite and above 0, rates are finite and at least 0, and
-  dates are finite. If they're so extreme that a rate, a date or the tree's length overflows, `grow`
-  fails with `out_of_range`.
+  dates are finite. If they're so extreme that working out a rate, a date or the tree's length
+  overflows, `grow` fails with `out_of_range`. A size or a rate that no lineage meets can't cause that.
 - A run that needs exactly `max_moves` moves succeeds, with the tree that it would give with no limit.
 - `evolve` refuses an original that has a symbol outside the alphabet, even at a rate of 0. It refuses an
   alphabet of one symbol unless the rate is 0 or the original is empty. It and `evolve_with` refuse a
-  rate that would give over 2^48 changes.
+  rate that would give over 2^48 changes, or that overflows when it's multiplied by the sequence's size.
+  A lone sample is no exception, though nothing could change.
 - Every change is recorded, even one that a later change undoes.
+- Symbols are compared by `==`. So if `evolve_with`'s rule keeps a NaN, that's recorded as a change.
 - In Newick text, ancestors have no labels, and a name is quoted unless it has only ASCII letters,
-  digits, dots and hyphens.
+  digits, dots and hyphens. Names that are empty, repeated or hold a line break are written as they are.
