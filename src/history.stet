@@ -114,7 +114,10 @@ pub fn scatter<Symbol: Owned + Copy + Equal>(
 data Branch { node: Size, start: F64, end: F64 }
 
 // A branch's dates come before its end, so one that would round up to that is rounded down.
-fn Branch.date_after(self, elapsed: F64) -> F64 { min(@start + elapsed, @end.nextafter(@start)) }
+fn Branch.date_after(self, elapsed: F64) -> F64 {
+  date = @start + elapsed
+  if date < @end { date } else { @end.nextafter(@start) }
+}
 
 // Takes a sequence down one branch, and returns the changes that it underwent.
 fn mutate<Symbol: Owned + Copy + Equal>(
