@@ -4,34 +4,53 @@
 // Lineages are sure to meet exactly when any two populations that they can get to have a source in
 // common. Otherwise there's some chance that they end up apart for ever.
 
-// Returns two populations that lineages can be traced to, and from which they could never meet. It
-// prefers to name sampled ones.
-pub fn find_separated(links: [List<Size>], sampled: [Size]) -> (Size, Size)? {
+// Returns two populations in which two lineages could be left apart for good. One sample's lineage
+// starts in any one of `first`, and the others' start among `others`.
+pub fn find_separated(links: [List<Size>], first: [Size], others: [Size]) -> (Size, Size)? {
   proved require is_graph(links)
-  require sampled.size >= 1, sampled.all(population => population < links.size)
+  require first.size >= 1, others.size >= 1
 
   claim if result is some((a, b)) {
-    is_reached(links, sampled, a) and is_reached(links, sampled, b) and not can_meet(links, a, b)
+    is_dead_end(links, a) and is_dead_end(links, b) and not can_meet(links, a, b)
+  }
+
+  // One lineage can't be left in both.
+  claim if result is some((a, b)) {
+    (is_reached(links, first, a) and is_reached(links, others, b))
+      or (is_reached(links, first, b) and is_reached(links, others, a))
   }
 
   claim if result is none {
     every a in 0..links.size {
       every b in 0..links.size {
-        if is_reached(links, sampled, a) and is_reached(links, sampled, b) { can_meet(links, a, b) }
+        if is_reached(links, first + others, a) and is_reached(links, first + others, b) {
+          can_meet(links, a, b)
+        }
       }
     }
   }
 
-  var is_visited = List.filled(links.size, false)
-  visited = spread(links, sampled, edit is_visited)
+  visited = reached_from(links, first + others)
   back_links = reversed(links)
   hub = find_dead_end(back_links, visited)
 
   var leads_to_hub = List.filled(links.size, false)
   _ = spread(back_links, [hub], edit leads_to_hub)
   proof reversal_keeps_paths(links, back_links)
-  stray = try visited.first_where(population => not leads_to_hub[population])
-  (hub, stray)
+
+  // The stray has to be another lineage than the one that gets to the hub.
+  candidates = if first.any(start => leads_to_hub[start]) { others + visited } else { copy first }
+  stray = try candidates.first_where(population => not leads_to_hub[population])
+  (hub, find_dead_end(back_links, reached_from(links, [stray])))
+}
+
+fn reached_from(links: [List<Size>], starts: [Size]) -> List<Size> {
+  proved require is_graph(links)
+
+  claim every p: Size { result.has(p) == is_reached(links, starts, p) }
+
+  var is_marked = List.filled(links.size, false)
+  spread(links, starts, edit is_marked)
 }
 
 // Returns a visited population that can be got back to from every visited one that it leads to.
@@ -155,6 +174,13 @@ pub spec fn is_reached(links: [List<Size>], starts: [Size], population: Int) -> 
 
 pub spec fn can_meet(links: [List<Size>], a: Int, b: Int) -> Bool {
   any place in 0..links.size { leads_to(links, a, place) and leads_to(links, b, place) }
+}
+
+// Whether a lineage can get back to this population from wherever it's traced to.
+pub spec fn is_dead_end(links: [List<Size>], a: Int) -> Bool {
+  every place in 0..links.size {
+    if leads_to(links, a, place) { leads_to(links, place, a) }
+  }
 }
 
 spec fn are_opposite(links: [List<Size>], back_links: [List<Size>]) -> Bool {

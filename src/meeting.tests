@@ -4,19 +4,27 @@ fn links_of(count: Size, pairs: [(Size, Size)]) -> List<List<Size>> {
   links
 }
 
-test "two islands never meet" { expect find_separated(links_of(2, []), [0, 1]) == (1, 0) }
+test "two islands never meet" { expect find_separated(links_of(2, []), [0], [1]) == (1, 0) }
 
 test "colonies meet in their homeland, which needs no sample" {
-  expect find_separated(links_of(3, [(0, 2), (1, 2)]), [0, 1]) is none
+  expect find_separated(links_of(3, [(0, 2), (1, 2)]), [0], [1]) is none
 }
 
 test "an island that no lineage gets to doesn't matter" {
-  expect find_separated(links_of(3, [(0, 1), (2, 0)]), [0, 0]) is none
-  expect find_separated(links_of(3, [(0, 1)]), [0, 1]) is none
+  expect find_separated(links_of(3, [(0, 1), (2, 0)]), [0], [0]) is none
+  expect find_separated(links_of(3, [(0, 1)]), [0], [1]) is none
 }
 
 test "lineages could be stranded in two homelands" {
-  expect find_separated(links_of(3, [(0, 1), (0, 2)]), [0, 0]) == (2, 1)
+  expect find_separated(links_of(3, [(0, 1), (0, 2)]), [0], [0]) == (2, 1)
+}
+
+test "the two that are named are where lineages end up, and not where they pass through" {
+  expect find_separated(links_of(4, [(0, 2), (1, 3)]), [0], [1]) == (3, 2)
+}
+
+test "two places that only one lineage can get to aren't named together" {
+  expect find_separated(links_of(4, [(1, 3)]), [0, 1], [2]) == (3, 2)
 }
 
 // For each pair of populations, whether the first leads to the second, by Warshall's algorithm.
@@ -46,13 +54,25 @@ test "every world of four populations is judged as a plain search judges it" {
     leads = all_paths(links)
     for sampled_count in 1..=4 {
       sampled = places[..sampled_count]
-      reached = places.filter(place => sampled.any(start => leads[start][place]))
-      if find_separated(links, sampled) is some((a, b)) {
-        expect reached.has(a) and reached.has(b)
-        expect not places.any(place => leads[a][place] and leads[b][place])
-      } else {
-        expect places.any(hub => reached.all(place => leads[place][hub]))
+      expect_plain_verdict(links, leads, sampled, sampled)
+      for at in 1..sampled_count {
+        expect_plain_verdict(links, leads, sampled[..at], sampled[at..])
       }
     }
+  }
+}
+
+fn expect_plain_verdict(links: [List<Size>], leads: [List<Bool>], first: [Size], others: [Size]) {
+  places: List<Size> = [0, 1, 2, 3]
+  by_first = places.filter(place => first.any(start => leads[start][place]))
+  by_others = places.filter(place => others.any(start => leads[start][place]))
+  if find_separated(links, first, others) is some((a, b)) {
+    expect (by_first.has(a) and by_others.has(b)) or (by_first.has(b) and by_others.has(a))
+    expect not places.any(place => leads[a][place] and leads[b][place])
+    for end in [a, b] {
+      expect places.all(place => leads[place][end] or not leads[end][place])
+    }
+  } else {
+    expect places.any(hub => (by_first + by_others).all(place => leads[place][hub]))
   }
 }

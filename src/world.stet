@@ -145,7 +145,8 @@ fn Plan.find_separated(self) -> (Size, Size)? {
 
   // A lone sample has nobody to meet.
   if @tips.size < 2 { return none }
-  meeting.find_separated(@links(), @sampled())
+  sampled = @sampled()
+  meeting.find_separated(@links(), sampled[..1], sampled[1..])
 }
 
 fn Plan.links(self) -> List<List<Size>> { @routes.map(routes => routes.map(route => route.from)) }
