@@ -2,6 +2,7 @@
 // merge and move is drawn directly, so the generations in between cost nothing.
 
 import random { Rng }
+import ./appointments { schedule }
 import ./sizes { Period }
 import ./tree { Forest, Tree, count_moves }
 import ./waits
@@ -45,36 +46,6 @@ pub fn grow(plan: Plan, edit rng: Rng, max_moves: Size?) -> Tree {
   tree = forest.into_tree()
   if not tree.total_length().is_finite() { fail GrowError.out_of_range }
   tree
-}
-
-// Something that happens at a date that's known beforehand.
-data Appointment { date: F64, event: Event }
-
-type Event =
-  | sample(Size)
-  | period(Size, Period)  // Going back, a population enters this period.
-
-// Returns the appointments, latest first.
-fn schedule(plan: Plan) -> List<Appointment> {
-  proved require plan.has_valid_dates()
-
-  claim every i in 1..result.size { result[i].date <= result[i - 1].date }
-  claim every appointment in result { appointment.is_from(plan) }
-
-  var appointments = List<Appointment>()
-  for sample, tip in plan.tips {
-    appointments.push(Appointment { date: tip.date, event: :sample(sample) })
-  }
-
-  // Each population starts out in its last period.
-  for population, periods in plan.periods {
-    for period in periods[..periods.size - 1] {
-      appointments.push(Appointment { date: period.end, event: :period(population, period) })
-    }
-  }
-
-  appointments.sort_by(appointment => -appointment.date)
-  appointments
 }
 
 // The rates of the events that come by chance.
@@ -184,11 +155,6 @@ fn Process.refresh(edit self, population: Size, forest: Forest) {
   // The routes' total may have overflowed, and 0 times infinity isn't 0.
   move_rate = if count == 0.0 { 0.0 } else { count * @route_rates[population].total() }
   @rates.set(2 * population + 1, move_rate)
-}
-
-spec fn Appointment.is_from(self, plan: Plan) -> Bool {
-  not @date.is_nan()
-    and if @event is :sample(sample) { sample < plan.tips.size and @date == plan.tips[sample].date }
 }
 
 // Whether each move so far has been counted once, and they're within the caller's limit.
