@@ -1,13 +1,15 @@
 // The things that happen on dates that are known beforehand.
 
 import ./sizes { Period }
-import ./world { Plan }
+import ./world { Plan, RouteId }
 
 pub data Appointment { date: F64, event: Event }
 
 pub type Event =
   | sample(Size)
   | period(Size, Period)  // Going back, a population enters this period.
+  | route_opens(RouteId)  // Going back, a route opens at its end and closes at its start.
+  | route_closes(RouteId)
 
 // Returns the appointments, latest first.
 pub fn schedule(plan: Plan) -> List<Appointment> {
@@ -25,6 +27,19 @@ pub fn schedule(plan: Plan) -> List<Appointment> {
   for population, periods in plan.periods {
     for period in periods[..periods.size - 1] {
       appointments.push(Appointment { date: period.end, event: :period(population, period) })
+    }
+  }
+
+  for to, routes in plan.routes {
+    for slot, route in routes {
+      id = RouteId { to, slot }
+      if route.end.is_finite() {
+        appointments.push(Appointment { date: route.end, event: :route_opens(id) })
+      }
+
+      if route.start.is_finite() {
+        appointments.push(Appointment { date: route.start, event: :route_closes(id) })
+      }
     }
   }
 

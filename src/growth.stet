@@ -7,7 +7,7 @@ import ./sizes { Period }
 import ./tree { Forest, Tree, count_moves }
 import ./waits
 import ./weights { Weights }
-import ./world { GrowError, Plan }
+import ./world { GrowError, Plan, Route, RouteId }
 
 pub fn grow(plan: Plan, edit rng: Rng, max_moves: Size?) -> Tree {
   proved require plan.has_valid_dates()
@@ -37,6 +37,8 @@ pub fn grow(plan: Plan, edit rng: Rng, max_moves: Size?) -> Tree {
         process.periods[population] = period
         process.refresh(population, forest)
       }
+      :route_opens(id) => process.set_rate(id, plan.route(id).rate, forest)
+      :route_closes(id) => process.set_rate(id, 0.0, forest)
     }
   }
 
@@ -62,10 +64,20 @@ fn Process.new(plan: Plan, max_moves: Size?) -> Process {
   Process {
     generation: plan.generation,
     periods: plan.periods.map(periods => periods[periods.size - 1]),
-    route_rates: plan.routes.map(routes => Weights.of(routes.map(route => route.rate))),
+    route_rates: plan.routes.map(routes => Weights.of(routes.map(latest_rate))),
     rates: Weights.zeros(2 * plan.routes.size),
     max_moves,
   }
+}
+
+// A route's rate where tracing begins, which is after any end that it has.
+fn latest_rate(route: Route) -> F64 {
+  if route.end.is_finite() { 0.0 } else { route.rate }
+}
+
+fn Process.set_rate(edit self, id: RouteId, rate: F64, forest: Forest) {
+  @route_rates[id.to].set(id.slot, rate)
+  @refresh(id.to, forest)
 }
 
 // Draws the events back to the date `end`, or until the tree is complete.

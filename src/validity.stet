@@ -29,6 +29,10 @@ pub spec fn World.bears_out(self, error: GrowError, samples: [Sample]) -> Bool {
     :bad_migration_rate(from, to) => any migration in @migrations {
       migration.from == from and migration.to == to and not 0.0 <= migration.rate < F64.infinity()
     }
+    :bad_migration_date(index) =>
+      @migrations.get(index) is some(migration) and not migration.has_finite_dates()
+    :backward_migration(index) =>
+      @migrations.get(index) is some(migration) and migration.is_backward()
     :bad_sample_date(name) => any sample in samples {
       sample.name == name and not sample.date.is_finite()
     }
@@ -70,7 +74,19 @@ pub spec fn is_valid_resize(resize: Resize) -> Bool {
 }
 
 pub spec fn Migration.is_valid_in(self, world: World) -> Bool {
-  world.has_population(@from) and world.has_population(@to) and 0.0 <= @rate < F64.infinity()
+  world.has_population(@from)
+    and world.has_population(@to)
+    and 0.0 <= @rate < F64.infinity()
+    and @has_finite_dates()
+    and not @is_backward()
+}
+
+pub spec fn Migration.has_finite_dates(self) -> Bool {
+  (if @start is some(start) { start.is_finite() }) and if @end is some(end) { end.is_finite() }
+}
+
+pub spec fn Migration.is_backward(self) -> Bool {
+  @start is some(start) and @end is some(end) and end < start
 }
 
 pub spec fn Sample.is_valid_in(self, world: World) -> Bool {

@@ -3,7 +3,9 @@
 
 part stranding, validity
 
+import ./appointments { schedule }
 import ./meeting
+import ./reach
 import ./sizes { Period, Resize }
 import ./tree { Node, Tip }
 
@@ -24,7 +26,7 @@ pub data Population {
 
 // Forward in time, the share of `to` that's replaced by migrants from `from` in a unit of time. So
 // a lineage in `to` is traced back to `from` at this rate. It's one-way.
-pub data Migration { from: Text, to: Text, rate: F64 }
+pub data Migration { from: Text, to: Text, rate: F64, start: F64? = none, end: F64? = none }
 
 pub data Sample { name: Text, date: F64, population: Text }
 
@@ -37,6 +39,8 @@ pub type GrowError =
   | bad_size(Text)                  // The population's name.
   | bad_resize(Text, Size)          // The population's name, and a position in its resizes.
   | bad_migration_rate(Text, Text)  // The migration's `from` and `to`.
+  | bad_migration_date(Size)        // A position in the migrations.
+  | backward_migration(Size)        // A position in the migrations.
   | bad_sample_date(Text)           // The sample's name.
   | never_meet(Text, Text)          // Two populations in which lineages could be stranded.
   | too_many_moves(Size)            // The caller's `max_moves`.
@@ -54,6 +58,8 @@ GrowError is Shown {
         "resize {index} of '{name}' needs finite dates that are in order with the others"
       :bad_migration_rate(from, to) =>
         "the rate of migration from '{from}' to '{to}' must be finite and at least 0"
+      :bad_migration_date(index) => "the start or end of migration {index} isn't finite"
+      :backward_migration(index) => "migration {index} ends before it starts"
       :bad_sample_date(name) => "the date of sample '{name}' isn't finite"
       :never_meet(a, b) => "lineages in '{a}' and '{b}' can never meet"
       :too_many_moves(limit) => "the lineages hadn't met after max_moves = {limit} moves"
@@ -62,8 +68,15 @@ GrowError is Shown {
   }
 }
 
-// A way for a lineage to leave a population, going back in time.
-pub data Route { from: Size, rate: F64 }
+// A way for a lineage to leave a population, going back in time. It runs between its two dates.
+pub data Route { from: Size, rate: F64, start: F64 = -F64.infinity(), end: F64 = F64.infinity() }
+
+pub fn Route.runs_just_before(self, date: F64) -> Bool {
+  (@start < date or @start == -F64.infinity()) and date <= @end
+}
+
+// Where a route is in a plan.
+pub data RouteId { to: Size, slot: Size }
 
 // The checked input, with a number in place of each population's name.
 pub data Plan {
@@ -72,6 +85,8 @@ pub data Plan {
   periods: List<List<Period>>,  // For each population, its sizes.
   generation: F64,
 }
+
+pub fn Plan.route(self, id: RouteId) -> Route { @routes[id.to][id.slot] }
 
 pub fn make_plan(world: World, samples: [Sample]) -> Plan {
   claim if succeeds { result.is_for(world, samples) and result.has_valid_dates() }
@@ -90,7 +105,6 @@ pub fn make_plan(world: World, samples: [Sample]) -> Plan {
   tips = world.tips(samples, numbers)
   periods = world.populations.map(population => sizes.periods(population.size, population.resizes))
   plan = Plan { tips, routes, periods, generation: world.generation }
-  proof search_judges_world(world, samples, plan.links(), plan.sampled())
   if plan.find_separated() is some((a, b)) {
     fail GrowError.never_meet(world.populations[min(a, b)].name, world.populations[max(a, b)].name)
   }
@@ -106,15 +120,17 @@ fn World.routes(self, numbers: Map<Text, Size>) -> List<List<Route>> {
   claim if succeeds { @has_routes(result) and @is_covered_by(result) }
 
   var routes = List.filled(@populations.size, List<Route>())
-  for migration in @migrations {
+  for index, migration in @migrations {
     from = number_of(migration.from, numbers)
     to = number_of(migration.to, numbers)
-    if not (migration.rate == 0.0 or is_positive(migration.rate)) {
-      fail GrowError.bad_migration_rate(migration.from, migration.to)
-    }
+    migration.check(index)
+    start = migration.start else -F64.infinity()
+    end = migration.end else F64.infinity()
 
     // The zeros and the diagonal of a migration matrix move nobody.
-    if migration.rate > 0.0 and from != to { routes[to].push(Route { from, rate: migration.rate }) }
+    if migration.rate > 0.0 and from != to and start < end {
+      routes[to].push(Route { from, rate: migration.rate, start, end })
+    }
   }
 
   routes
@@ -145,13 +161,45 @@ fn Plan.find_separated(self) -> (Size, Size)? {
 
   // A lone sample has nobody to meet.
   if @tips.size < 2 { return none }
-  sampled = @sampled()
-  meeting.find_separated(@links(), sampled[..1], sampled[1..])
+  (first, others) = @starts()
+  meeting.find_separated(@links(), first, others)
 }
 
-fn Plan.links(self) -> List<List<Size>> { @routes.map(routes => routes.map(route => route.from)) }
+// Where the first sample's lineage can be once only the links are left, and where the others' can.
+fn Plan.starts(self) -> (List<Size>, List<Size>) {
+  if not @is_dated() {
+    return ([@tips[0].population], @tips[1..].map(tip => tip.population))
+  }
 
-fn Plan.sampled(self) -> List<Size> { @tips.map(tip => tip.population) }
+  appointments = schedule(self)
+  first = reach.distant_places(self, appointments, 0, 1)
+  (first, reach.distant_places(self, appointments, 1, @tips.size))
+}
+
+// Whether the ways between populations may change over time.
+fn Plan.is_dated(self) -> Bool {
+  @routes.any(routes => routes.any(route => route.start.is_finite() or route.end.is_finite()))
+}
+
+// The sources of the routes that run in the distant past, before every date.
+fn Plan.links(self) -> List<List<Size>> {
+  @routes.map(routes => routes.filter_map(route => if route.start.is_finite() {
+    none
+  } else {
+    route.from
+  }))
+}
+
+fn Migration.check(self, index: Size) {
+  if not (@rate == 0.0 or is_positive(@rate)) { fail GrowError.bad_migration_rate(@from, @to) }
+  for bound in [@start, @end] {
+    if bound is some(date) and not date.is_finite() { fail GrowError.bad_migration_date(index) }
+  }
+
+  if @start is some(start) and @end is some(end) and end < start {
+    fail GrowError.backward_migration(index)
+  }
+}
 
 fn Population.check(self) {
   claim succeeds == @is_valid()

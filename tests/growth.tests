@@ -1,14 +1,10 @@
 // Trees are compared with what coalescent theory says of them.
 
-import lineage { Migration, Population, Resize, Sample, Tree, World }
+import lineage { Migration, Population, Resize, World }
 import random
 import ./helpers {
-  estimate, expect_equal_shares, expect_shares, grow_from, islands, root_date, samples_of, village,
-}
-
-fn many_trees(world: World, samples: [Sample]) -> List<Tree> {
-  var rng = random.new(1)
-  List.filled_by(10_000, _ => lineage.grow(world, samples, edit rng))
+  estimate, expect_equal_shares, expect_shares, grow_from, islands, many_trees, root_date,
+  samples_of, village,
 }
 
 test "ten samples have the expected height and length" {

@@ -1,4 +1,4 @@
-import lineage { Migration, Population, Sample, Tree, World }
+import lineage { Migration, Move, Population, Sample, Tree, World }
 import random
 
 // Samples that share a date and a population.
@@ -17,10 +17,31 @@ pub fn islands(size: F64, rate: F64) -> World {
   }
 }
 
+// Populations of 100, with no contact.
+pub fn towns(names: [Text]) -> World {
+  World { populations: names.map(name => Population { name, size: 100.0 }) }
+}
+
 pub fn grow_from(seed: Int, world: World, samples: [Sample], max_moves: Size? = none) -> Tree {
   var rng = random.new(seed)
   lineage.grow(world, samples, edit rng, max_moves)
 }
+
+pub fn many_trees(world: World, samples: [Sample]) -> List<Tree> {
+  var rng = random.new(1)
+  List.filled_by(10_000, _ => lineage.grow(world, samples, edit rng))
+}
+
+// Expects a refusal that no seed could change, since it comes before any number is drawn.
+pub fn expect_stranded(world: World, samples: [Sample], first: Str, second: Str) {
+  var rng = random.new(1), unused = random.new(1)
+  expect lineage.grow(world, samples, edit rng) fails :never_meet(a, b)
+    and a == first
+    and b == second
+  expect rng.float() == unused.float()
+}
+
+pub fn moves_of(tree: Tree) -> List<Move> { tree.nodes.flat_map(node => node.moves) }
 
 pub fn root_date(tree: Tree) -> F64 { tree.nodes[tree.root()].date }
 

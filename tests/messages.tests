@@ -7,3 +7,8 @@ test "a refusal says what to mend" {
   expect "{GrowError.too_many_moves(9)}" == "the lineages hadn't met after max_moves = 9 moves"
   expect "{EvolveError.not_in_alphabet(2)}" == "symbol 2 of the original isn't in the alphabet"
 }
+
+test "a refusal of a dated world says what's wrong and where" {
+  expect "{GrowError.bad_migration_date(2)}" == "the start or end of migration 2 isn't finite"
+  expect "{GrowError.backward_migration(2)}" == "migration 2 ends before it starts"
+}
