@@ -18,12 +18,14 @@ pub type World = worlds.World
 pub type Population = worlds.Population
 pub type Resize = sizes.Resize
 pub type Migration = worlds.Migration
+pub type Pulse = worlds.Pulse
 pub type Sample = worlds.Sample
 pub type GrowError = worlds.GrowError
 
 pub type Tree = trees.Tree
 pub type Node = trees.Node
 pub type Move = trees.Move
+pub type Cause = trees.Cause
 
 pub type History<Symbol: Owned + Copy + Equal> = history.History<Symbol>
 pub type Change<Symbol: Owned> = history.Change<Symbol>

@@ -7,11 +7,13 @@ pub data Appointment { date: F64, event: Event }
 
 pub type Event =
   | sample(Size)
+  | pulse(Size)
   | period(Size, Period)  // Going back, a population enters this period.
   | route_opens(RouteId)  // Going back, a route opens at its end and closes at its start.
   | route_closes(RouteId)
 
-// Returns the appointments, latest first.
+// Returns the appointments, latest first. That goes for those on one date too, whose order here is
+// kept by the sort.
 pub fn schedule(plan: Plan) -> List<Appointment> {
   proved require plan.has_valid_dates()
 
@@ -21,6 +23,13 @@ pub fn schedule(plan: Plan) -> List<Appointment> {
   var appointments = List<Appointment>()
   for sample, tip in plan.tips {
     appointments.push(Appointment { date: tip.date, event: :sample(sample) })
+  }
+
+  // A pulse that moves nobody is left out, since even an idle appointment uses up a random number.
+  for index, pulse in reverse plan.pulses {
+    if pulse.share > 0.0 and pulse.from != pulse.to {
+      appointments.push(Appointment { date: pulse.date, event: :pulse(index) })
+    }
   }
 
   // Each population starts out in its last period.

@@ -60,9 +60,9 @@ pub fn Forest.start(edit self, sample: Size) {
 }
 
 // Traces the lineage in this slot of population `to` back to population `from`.
-pub fn Forest.trace_move(edit self, from: Size, to: Size, slot: Size) {
+pub fn Forest.trace_move(edit self, from: Size, to: Size, slot: Size, cause: Cause) {
   node = @lineages[to].swap_remove(slot)
-  @nodes[node].add_move(Move { date: @now, from, to })
+  @nodes[node].add_move(Move { date: @now, from, to, cause })
   @lineages[from].push(node)
 }
 

@@ -4,10 +4,10 @@
 import random { Rng }
 import ./appointments { schedule }
 import ./sizes { Period }
-import ./tree { Forest, Tree, count_moves }
+import ./tree { Cause, Forest, Tree, count_moves }
 import ./waits
 import ./weights { Weights }
-import ./world { GrowError, Plan, Route, RouteId }
+import ./world { GrowError, Plan, PlannedPulse, Route, RouteId }
 
 pub fn grow(plan: Plan, edit rng: Rng, max_moves: Size?) -> Tree {
   proved require plan.has_valid_dates()
@@ -33,6 +33,7 @@ pub fn grow(plan: Plan, edit rng: Rng, max_moves: Size?) -> Tree {
         forest.start(sample)
         process.refresh(plan.tips[sample].population, forest)
       }
+      :pulse(index) => process.trace_pulse(plan.pulses[index], edit forest, edit rng)
       :period(population, period) => {
         process.periods[population] = period
         process.refresh(population, forest)
@@ -149,13 +150,34 @@ fn Process.move_from(edit self, population: Size, plan: Plan, edit forest: Fores
   claim @has_counted(forest)
   claim plan.is_followed_by(forest.nodes) and forest.has_same_clock_and_samples(old forest)
 
+  route = plan.routes[population][@route_rates[population].pick(rng.float())]
+  slot = rng.below(forest.lineages[population].size)
+  @trace_move(route.from, population, slot, :migration, edit forest)
+}
+
+fn Process.trace_pulse(edit self, pulse: PlannedPulse, edit forest: Forest, edit rng: Rng) {
+  if forest.is_complete() { return }
+
+  // The last lineage fills the slot of one that leaves, so in this order each gets just one chance.
+  for slot in reverse 0..forest.lineages[pulse.to].size {
+    if rng.chance(pulse.share) { @trace_move(pulse.from, pulse.to, slot, :pulse, edit forest) }
+  }
+}
+
+fn Process.trace_move(
+  edit self,
+  from: Size,
+  to: Size,
+  slot: Size,
+  cause: Cause,
+  edit forest: Forest,
+) {
   if @move_count == @max_moves { fail GrowError.too_many_moves(@move_count) }
   @move_count += 1
 
-  route = plan.routes[population][@route_rates[population].pick(rng.float())]
-  forest.trace_move(route.from, population, rng.below(forest.lineages[population].size))
-  @refresh(population, forest)
-  @refresh(route.from, forest)
+  forest.trace_move(from, to, slot, cause)
+  @refresh(to, forest)
+  @refresh(from, forest)
 }
 
 // Works out a population's rates again, after its lineages or its period have changed.

@@ -4,7 +4,7 @@
 // Merges are left out. None is certain in a limited time, and none takes a lineage anywhere new.
 
 import ./appointments { Appointment }
-import ./world { Plan, RouteId }
+import ./world { Plan, PlannedPulse, RouteId }
 
 // Returns the populations that the samples `first..end` can be traced to, in the distant past.
 pub fn distant_places(
@@ -13,12 +13,13 @@ pub fn distant_places(
   first: Size,
   end: Size,
 ) -> List<Size> {
-  var reach = Reach { can_hold: List.filled(plan.routes.size, false) }
+  var reach = Reach.new(plan)
   for at, appointment in appointments {
     match appointment.event {
       :sample(sample) => if first <= sample < end {
         reach.enter(plan.tips[sample].population, plan)
       }
+      :pulse(index) => reach.follow_pulse(plan.pulses[index], plan)
       :route_opens(id) => reach.untried.push(id)
       :route_closes(_) | :period(_, _) => {}
     }
@@ -40,12 +41,35 @@ type Reach {
   can_hold: List<Bool>,
   // The routes that may lead somewhere new. Trying all the routes at each date would be quadratic.
   untried: List<RouteId> = [],
+  // For each population, the routes by which lineages are traced into it.
+  entrances: List<List<RouteId>>,
+}
+
+fn Reach.new(plan: Plan) -> Reach {
+  var entrances = List.filled(plan.routes.size, List<RouteId>())
+  for to, routes in plan.routes {
+    for slot, route in routes { entrances[route.from].push(RouteId { to, slot }) }
+  }
+
+  Reach { can_hold: List.filled(plan.routes.size, false), entrances }
 }
 
 fn Reach.enter(edit self, population: Size, plan: Plan) {
   if @can_hold[population] { return }
   @can_hold[population] = true
   for slot in 0..plan.routes[population].size { @untried.push(RouteId { to: population, slot }) }
+}
+
+fn Reach.follow_pulse(edit self, pulse: PlannedPulse, plan: Plan) {
+  if not @can_hold[pulse.to] { return }
+  @enter(pulse.from, plan)
+  if pulse.share == 1.0 { @vacate(pulse.to) }
+}
+
+// Every lineage leaves the population, though migration may bring some back.
+fn Reach.vacate(edit self, population: Size) {
+  @can_hold[population] = false
+  @untried.extend(@entrances[population])
 }
 
 // Follows the routes that run just before this date, as far as they go.

@@ -14,7 +14,7 @@ fn three_sample_tree() -> Tree {
   forest.merge(0, 0, 1)
   forest.go_back_to(4.0)
   forest.start(2)
-  forest.trace_move(1, 0, 0)
+  forest.trace_move(1, 0, 0, :migration)
   expect not forest.is_complete()
   forest.go_back_to(1.5)
   forest.merge(1, 1, 0)

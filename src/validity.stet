@@ -7,6 +7,7 @@ pub spec fn World.is_valid_with(self, samples: [Sample]) -> Bool {
     and (every population in @populations { population.is_valid() })
     and @has_different_names()
     and (every migration in @migrations { migration.is_valid_in(self) })
+    and (every pulse in @pulses { pulse.is_valid_in(self) })
     and samples.size >= 1
     and every sample in samples { sample.is_valid_in(self) }
 }
@@ -33,6 +34,11 @@ pub spec fn World.bears_out(self, error: GrowError, samples: [Sample]) -> Bool {
       @migrations.get(index) is some(migration) and not migration.has_finite_dates()
     :backward_migration(index) =>
       @migrations.get(index) is some(migration) and migration.is_backward()
+    :unknown_pulse_population(index, name) => @pulses.get(index) is some(pulse)
+      and (pulse.from == name or pulse.to == name)
+      and not @has_population(name)
+    :bad_pulse_date(index) => @pulses.get(index) is some(pulse) and not pulse.date.is_finite()
+    :bad_pulse_share(index) => @pulses.get(index) is some(pulse) and not 0.0 <= pulse.share <= 1.0
     :bad_sample_date(name) => any sample in samples {
       sample.name == name and not sample.date.is_finite()
     }
@@ -87,6 +93,13 @@ pub spec fn Migration.has_finite_dates(self) -> Bool {
 
 pub spec fn Migration.is_backward(self) -> Bool {
   @start is some(start) and @end is some(end) and end < start
+}
+
+pub spec fn Pulse.is_valid_in(self, world: World) -> Bool {
+  world.has_population(@from)
+    and world.has_population(@to)
+    and @date.is_finite()
+    and 0.0 <= @share <= 1.0
 }
 
 pub spec fn Sample.is_valid_in(self, world: World) -> Bool {

@@ -12,6 +12,7 @@ import ./tree { Node, Tip }
 pub data World {
   populations: List<Population>,
   migrations: List<Migration> = [],
+  pulses: List<Pulse> = [],  // Those that share a date happen in this order.
   // How long a generation lasts. Two lineages that share a population merge at a rate of 1 / size
   // per generation.
   generation: F64 = 1.0,
@@ -28,6 +29,10 @@ pub data Population {
 // a lineage in `to` is traced back to `from` at this rate. It's one-way.
 pub data Migration { from: Text, to: Text, rate: F64, start: F64? = none, end: F64? = none }
 
+// On this date, a share of `to` is replaced at once by migrants from `from`. So each lineage in
+// `to` is traced back to `from` with that chance.
+pub data Pulse { from: Text, to: Text, date: F64, share: F64 }
+
 pub data Sample { name: Text, date: F64, population: Text }
 
 // Why no tree was grown.
@@ -36,14 +41,17 @@ pub type GrowError =
   | bad_generation
   | duplicate_population(Text)
   | unknown_population(Text)
-  | bad_size(Text)                  // The population's name.
-  | bad_resize(Text, Size)          // The population's name, and a position in its resizes.
-  | bad_migration_rate(Text, Text)  // The migration's `from` and `to`.
-  | bad_migration_date(Size)        // A position in the migrations.
-  | backward_migration(Size)        // A position in the migrations.
-  | bad_sample_date(Text)           // The sample's name.
-  | never_meet(Text, Text)          // Two populations in which lineages could be stranded.
-  | too_many_moves(Size)            // The caller's `max_moves`.
+  | bad_size(Text)                        // The population's name.
+  | bad_resize(Text, Size)                // The population's name, and a position in its resizes.
+  | bad_migration_rate(Text, Text)        // The migration's `from` and `to`.
+  | bad_migration_date(Size)              // A position in the migrations.
+  | backward_migration(Size)              // A position in the migrations.
+  | unknown_pulse_population(Size, Text)  // A position in the pulses, and the name that it gives.
+  | bad_pulse_date(Size)                  // A position in the pulses.
+  | bad_pulse_share(Size)                 // A position in the pulses.
+  | bad_sample_date(Text)                 // The sample's name.
+  | never_meet(Text, Text)                // Two populations in which lineages could be stranded.
+  | too_many_moves(Size)                  // The caller's `max_moves`.
   | out_of_range
 
 GrowError is Shown {
@@ -60,6 +68,10 @@ GrowError is Shown {
         "the rate of migration from '{from}' to '{to}' must be finite and at least 0"
       :bad_migration_date(index) => "the start or end of migration {index} isn't finite"
       :backward_migration(index) => "migration {index} ends before it starts"
+      :unknown_pulse_population(index, name) =>
+        "pulse {index} names '{name}', which isn't a population"
+      :bad_pulse_date(index) => "the date of pulse {index} isn't finite"
+      :bad_pulse_share(index) => "the share of pulse {index} must be from 0 to 1"
       :bad_sample_date(name) => "the date of sample '{name}' isn't finite"
       :never_meet(a, b) => "lineages in '{a}' and '{b}' can never meet"
       :too_many_moves(limit) => "the lineages hadn't met after max_moves = {limit} moves"
@@ -78,11 +90,14 @@ pub fn Route.runs_just_before(self, date: F64) -> Bool {
 // Where a route is in a plan.
 pub data RouteId { to: Size, slot: Size }
 
+pub data PlannedPulse { from: Size, to: Size, date: F64, share: F64 }
+
 // The checked input, with a number in place of each population's name.
 pub data Plan {
   tips: List<Tip>,
   routes: List<List<Route>>,    // For each population, where its migrants come from.
   periods: List<List<Period>>,  // For each population, its sizes.
+  pulses: List<PlannedPulse>,
   generation: F64,
 }
 
@@ -102,9 +117,10 @@ pub fn make_plan(world: World, samples: [Sample]) -> Plan {
 
   numbers = world.population_numbers()
   routes = world.routes(numbers)
+  pulses = world.planned_pulses(numbers)
   tips = world.tips(samples, numbers)
   periods = world.populations.map(population => sizes.periods(population.size, population.resizes))
-  plan = Plan { tips, routes, periods, generation: world.generation }
+  plan = Plan { tips, routes, periods, pulses, generation: world.generation }
   if plan.find_separated() is some((a, b)) {
     fail GrowError.never_meet(world.populations[min(a, b)].name, world.populations[max(a, b)].name)
   }
@@ -134,6 +150,19 @@ fn World.routes(self, numbers: Map<Text, Size>) -> List<List<Route>> {
   }
 
   routes
+}
+
+fn World.planned_pulses(self, numbers: Map<Text, Size>) -> List<PlannedPulse> {
+  var planned = List<PlannedPulse>()
+  for index, pulse in @pulses {
+    from = numbers.get(pulse.from) else fail GrowError.unknown_pulse_population(index, pulse.from)
+    to = numbers.get(pulse.to) else fail GrowError.unknown_pulse_population(index, pulse.to)
+    if not pulse.date.is_finite() { fail GrowError.bad_pulse_date(index) }
+    if not is_share(pulse.share) { fail GrowError.bad_pulse_share(index) }
+    planned.push(PlannedPulse { from, to, date: pulse.date, share: pulse.share })
+  }
+
+  planned
 }
 
 fn World.tips(self, samples: [Sample], numbers: Map<Text, Size>) -> List<Tip> {
@@ -178,7 +207,8 @@ fn Plan.starts(self) -> (List<Size>, List<Size>) {
 
 // Whether the ways between populations may change over time.
 fn Plan.is_dated(self) -> Bool {
-  @routes.any(routes => routes.any(route => route.start.is_finite() or route.end.is_finite()))
+  not @pulses.is_empty()
+    or @routes.any(routes => routes.any(route => route.start.is_finite() or route.end.is_finite()))
 }
 
 // The sources of the routes that run in the distant past, before every date.
@@ -237,6 +267,8 @@ fn number_of(name: Str, numbers: Map<Text, Size>) -> Size {
 }
 
 fn is_positive(number: F64) -> Bool { number > 0.0 and number.is_finite() }
+
+fn is_share(number: F64) -> Bool { 0.0 <= number <= 1.0 }
 
 pub spec fn World.is_named(self, population: Int, name: Str) -> Bool {
   0 <= population < @populations.size and @populations[population].name == name

@@ -14,6 +14,7 @@ const one_each = samples_of(1, "A", 2000.0) + samples_of(1, "B", 2000.0)
 test "populations that lost contact meet before they lost it" {
   trees = many_trees(pair_with([contact(none, 1000.0)]), one_each)
   expect trees.all(tree => moves_of(tree) is [move] and move.date <= 1000.0)
+  expect trees.all(tree => moves_of(tree)[0].cause is :migration)
   expect trees.all(tree => tree.nodes[tree.root()].population == 0)
   expect estimate(trees.map(tree => moves_of(tree)[0].date)).fits(900.0)
   expect estimate(trees.map(tree => root_date(tree))).fits(800.0)

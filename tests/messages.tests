@@ -11,4 +11,8 @@ test "a refusal says what to mend" {
 test "a refusal of a dated world says what's wrong and where" {
   expect "{GrowError.bad_migration_date(2)}" == "the start or end of migration 2 isn't finite"
   expect "{GrowError.backward_migration(2)}" == "migration 2 ends before it starts"
+  expect "{GrowError.unknown_pulse_population(2, "Ely")}"
+    == "pulse 2 names 'Ely', which isn't a population"
+  expect "{GrowError.bad_pulse_date(2)}" == "the date of pulse 2 isn't finite"
+  expect "{GrowError.bad_pulse_share(2)}" == "the share of pulse 2 must be from 0 to 1"
 }
