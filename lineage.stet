@@ -17,6 +17,8 @@ import ./src/world as worlds
 pub type World = worlds.World
 pub type Population = worlds.Population
 pub type Resize = sizes.Resize
+pub type Founding = worlds.Founding
+pub type Source = worlds.Source
 pub type Migration = worlds.Migration
 pub type Pulse = worlds.Pulse
 pub type Sample = worlds.Sample

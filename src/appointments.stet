@@ -8,6 +8,7 @@ pub data Appointment { date: F64, event: Event }
 pub type Event =
   | sample(Size)
   | pulse(Size)
+  | founding(Size)        // The population that's founded.
   | period(Size, Period)  // Going back, a population enters this period.
   | route_opens(RouteId)  // Going back, a route opens at its end and closes at its start.
   | route_closes(RouteId)
@@ -29,6 +30,12 @@ pub fn schedule(plan: Plan) -> List<Appointment> {
   for index, pulse in reverse plan.pulses {
     if pulse.share > 0.0 and pulse.from != pulse.to {
       appointments.push(Appointment { date: pulse.date, event: :pulse(index) })
+    }
+  }
+
+  for population, planned in plan.foundings {
+    if planned is some(founding) {
+      appointments.push(Appointment { date: founding.date, event: :founding(population) })
     }
   }
 

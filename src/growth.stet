@@ -34,6 +34,7 @@ pub fn grow(plan: Plan, edit rng: Rng, max_moves: Size?) -> Tree {
         process.refresh(plan.tips[sample].population, forest)
       }
       :pulse(index) => process.trace_pulse(plan.pulses[index], edit forest, edit rng)
+      :founding(population) => process.trace_founding(population, plan, edit forest, edit rng)
       :period(population, period) => {
         process.periods[population] = period
         process.refresh(population, forest)
@@ -161,6 +162,23 @@ fn Process.trace_pulse(edit self, pulse: PlannedPulse, edit forest: Forest, edit
   // The last lineage fills the slot of one that leaves, so in this order each gets just one chance.
   for slot in reverse 0..forest.lineages[pulse.to].size {
     if rng.chance(pulse.share) { @trace_move(pulse.from, pulse.to, slot, :pulse, edit forest) }
+  }
+}
+
+fn Process.trace_founding(
+  edit self,
+  population: Size,
+  plan: Plan,
+  edit forest: Forest,
+  edit rng: Rng,
+) {
+  if forest.is_complete() { return }
+
+  sources = plan.sources(population)
+  shares = Weights.of(sources.map(source => source.share))
+  for slot in reverse 0..forest.lineages[population].size {
+    source = sources[shares.pick(rng.float())]
+    @trace_move(source.population, population, slot, :founding, edit forest)
   }
 }
 

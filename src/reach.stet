@@ -20,6 +20,7 @@ pub fn distant_places(
         reach.enter(plan.tips[sample].population, plan)
       }
       :pulse(index) => reach.follow_pulse(plan.pulses[index], plan)
+      :founding(population) => reach.follow_founding(population, plan)
       :route_opens(id) => reach.untried.push(id)
       :route_closes(_) | :period(_, _) => {}
     }
@@ -64,6 +65,12 @@ fn Reach.follow_pulse(edit self, pulse: PlannedPulse, plan: Plan) {
   if not @can_hold[pulse.to] { return }
   @enter(pulse.from, plan)
   if pulse.share == 1.0 { @vacate(pulse.to) }
+}
+
+fn Reach.follow_founding(edit self, population: Size, plan: Plan) {
+  if not @can_hold[population] { return }
+  for source in plan.sources(population) { @enter(source.population, plan) }
+  @vacate(population)
 }
 
 // Every lineage leaves the population, though migration may bring some back.

@@ -6,7 +6,7 @@ part forest
 // At this date the line of descent left one population, and carried on in another.
 pub data Move { date: F64, from: Size, to: Size, cause: Cause = :migration }
 
-pub type Cause = migration | pulse
+pub type Cause = migration | founding | pulse
 
 // A sample, or an ancestor in which two lineages merge. Its branch is the line of descent between
 // it and its parent.

@@ -6,6 +6,9 @@ pub spec fn World.is_valid_with(self, samples: [Sample]) -> Bool {
   0.0 < @generation < F64.infinity()
     and (every population in @populations { population.is_valid() })
     and @has_different_names()
+    and (every population in @populations {
+      if population.founding is some(founding) { founding.is_valid_in(self) }
+    })
     and (every migration in @migrations { migration.is_valid_in(self) })
     and (every pulse in @pulses { pulse.is_valid_in(self) })
     and samples.size >= 1
@@ -27,6 +30,24 @@ pub spec fn World.bears_out(self, error: GrowError, samples: [Sample]) -> Bool {
     :bad_resize(name, index) => any population in @populations {
       population.name == name and population.has_bad_dates_at(index)
     }
+    :early_resize(name, index) => any population in @populations {
+      population.name == name
+        and population.resizes.get(index) is some(resize)
+        and population.is_founded_after(resize.since else resize.date)
+    }
+    :bad_founding_date(name) => any population in @populations {
+      population.name == name
+        and population.founding is some(founding)
+        and not founding.date.is_finite()
+    }
+    :bad_share_total(name)
+      | :unknown_source(name, _)
+      | :bad_source_share(name, _)
+      | :late_source(name, _) => any population in @populations {
+        population.name == name
+          and population.founding is some(founding)
+          and founding.bears_out(error, self)
+      }
     :bad_migration_rate(from, to) => any migration in @migrations {
       migration.from == from and migration.to == to and not 0.0 <= migration.rate < F64.infinity()
     }
@@ -39,10 +60,32 @@ pub spec fn World.bears_out(self, error: GrowError, samples: [Sample]) -> Bool {
       and not @has_population(name)
     :bad_pulse_date(index) => @pulses.get(index) is some(pulse) and not pulse.date.is_finite()
     :bad_pulse_share(index) => @pulses.get(index) is some(pulse) and not 0.0 <= pulse.share <= 1.0
+    :early_pulse(index, name) => @pulses.get(index) is some(pulse)
+      and (pulse.from == name or pulse.to == name)
+      and @founds_after(name, pulse.date)
     :bad_sample_date(name) => any sample in samples {
       sample.name == name and not sample.date.is_finite()
     }
+    :early_sample(name, population) => any sample in samples {
+      sample.name == name
+        and sample.population == population
+        and @founds_after(population, sample.date)
+    }
     :never_meet(_, _) | :too_many_moves(_) | :out_of_range => @is_valid_with(samples)
+  }
+}
+
+pub spec fn Founding.bears_out(self, error: GrowError, world: World) -> Bool {
+  match error {
+    :bad_share_total(_) => not @adds_up()
+    :unknown_source(_, name) => not world.has_population(name)
+      and any source in @sources { source.population == name }
+    :bad_source_share(_, name) => any source in @sources {
+      source.population == name and not 0.0 <= source.share <= 1.0
+    }
+    :late_source(_, name) => world.founds_on_or_after(name, @date)
+      and any source in @sources { source.population == name }
+    else => false
   }
 }
 
@@ -67,7 +110,10 @@ pub spec fn Population.has_bad_dates_at(self, index: Int) -> Bool {
 
 pub spec fn Population.is_valid(self) -> Bool {
   0.0 < @size < F64.infinity()
-    and (every resize in @resizes { is_valid_resize(resize) })
+    and (if @founding is some(founding) { founding.date.is_finite() })
+    and (every resize in @resizes {
+      is_valid_resize(resize) and not @is_founded_after(resize.since else resize.date)
+    })
     and every i in 1..@resizes.size {
       @resizes[i - 1].date <= (@resizes[i].since else @resizes[i].date)
     }
@@ -78,6 +124,16 @@ pub spec fn is_valid_resize(resize: Resize) -> Bool {
   start = resize.since else resize.date
   0.0 < resize.size < F64.infinity() and start <= resize.date and (resize.date - start).is_finite()
 }
+
+pub spec fn Founding.is_valid_in(self, world: World) -> Bool {
+  @adds_up() and every source in @sources {
+    world.has_population(source.population)
+      and 0.0 <= source.share <= 1.0
+      and not world.founds_on_or_after(source.population, @date)
+  }
+}
+
+pub spec fn Founding.adds_up(self) -> Bool { (@total_share() - 1.0).abs() <= 1e-9 }
 
 pub spec fn Migration.is_valid_in(self, world: World) -> Bool {
   world.has_population(@from)
@@ -100,10 +156,30 @@ pub spec fn Pulse.is_valid_in(self, world: World) -> Bool {
     and world.has_population(@to)
     and @date.is_finite()
     and 0.0 <= @share <= 1.0
+    and not world.founds_after(@from, @date)
+    and not world.founds_after(@to, @date)
 }
 
 pub spec fn Sample.is_valid_in(self, world: World) -> Bool {
-  world.has_population(@population) and @date.is_finite()
+  world.has_population(@population)
+    and @date.is_finite()
+    and not world.founds_after(@population, @date)
+}
+
+pub spec fn Population.is_founded_after(self, date: F64) -> Bool {
+  @founding is some(founding) and founding.date > date
+}
+
+pub spec fn World.founds_after(self, name: Str, date: F64) -> Bool {
+  any population in @populations {
+    population.name == name and population.is_founded_after(date)
+  }
+}
+
+pub spec fn World.founds_on_or_after(self, name: Str, date: F64) -> Bool {
+  any population in @populations {
+    population.name == name and population.founding is some(founding) and founding.date >= date
+  }
 }
 
 pub spec fn World.has_population(self, name: Str) -> Bool {

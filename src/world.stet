@@ -23,10 +23,18 @@ pub data Population {
   // The size before any resize. It counts copies of the sequence, so it's 2N for N diploids.
   size: F64,
   resizes: List<Resize> = [],  // Earliest first.
+  founding: Founding? = none,  // Without one, it has always existed.
 }
 
+// The population doesn't exist before this date. Each of its lineages is traced back from there to
+// one of the sources, whose shares add up to 1.
+pub data Founding { date: F64, sources: List<Source> }
+
+pub data Source { population: Text, share: F64 }
+
 // Forward in time, the share of `to` that's replaced by migrants from `from` in a unit of time. So
-// a lineage in `to` is traced back to `from` at this rate. It's one-way.
+// a lineage in `to` is traced back to `from` at this rate. It's one-way, and only runs while both
+// populations exist.
 pub data Migration { from: Text, to: Text, rate: F64, start: F64? = none, end: F64? = none }
 
 // On this date, a share of `to` is replaced at once by migrants from `from`. So each lineage in
@@ -41,17 +49,25 @@ pub type GrowError =
   | bad_generation
   | duplicate_population(Text)
   | unknown_population(Text)
-  | bad_size(Text)                        // The population's name.
-  | bad_resize(Text, Size)                // The population's name, and a position in its resizes.
-  | bad_migration_rate(Text, Text)        // The migration's `from` and `to`.
-  | bad_migration_date(Size)              // A position in the migrations.
-  | backward_migration(Size)              // A position in the migrations.
+  | bad_size(Text)  // The population's name.
+  | bad_resize(Text, Size)  // The population's name, and a position in its resizes.
+  | early_resize(Text, Size)  // The same, for one that begins before the founding.
+  | bad_founding_date(Text)  // The population's name.
+  | bad_share_total(Text)  // The population's name.
+  | unknown_source(Text, Text)  // The names of the founded population and of the source.
+  | bad_source_share(Text, Text)  // The same.
+  | late_source(Text, Text)  // The same, for a source that isn't founded earlier.
+  | bad_migration_rate(Text, Text)  // The migration's `from` and `to`.
+  | bad_migration_date(Size)  // A position in the migrations.
+  | backward_migration(Size)  // A position in the migrations.
   | unknown_pulse_population(Size, Text)  // A position in the pulses, and the name that it gives.
-  | bad_pulse_date(Size)                  // A position in the pulses.
-  | bad_pulse_share(Size)                 // A position in the pulses.
-  | bad_sample_date(Text)                 // The sample's name.
-  | never_meet(Text, Text)                // Two populations in which lineages could be stranded.
-  | too_many_moves(Size)                  // The caller's `max_moves`.
+  | bad_pulse_date(Size)  // A position in the pulses.
+  | bad_pulse_share(Size)  // A position in the pulses.
+  | early_pulse(Size, Text)  // That position, and the population that isn't founded yet.
+  | bad_sample_date(Text)  // The sample's name.
+  | early_sample(Text, Text)  // The sample's name, and its population's.
+  | never_meet(Text, Text)  // Two populations in which lineages could be stranded.
+  | too_many_moves(Size)  // The caller's `max_moves`.
   | out_of_range
 
 GrowError is Shown {
@@ -64,6 +80,15 @@ GrowError is Shown {
       :bad_size(name) => "each size of '{name}' must be finite and above 0"
       :bad_resize(name, index) =>
         "resize {index} of '{name}' needs finite dates that are in order with the others"
+      :early_resize(name, index) => "resize {index} of '{name}' begins before its founding"
+      :bad_founding_date(name) => "the date of the founding of '{name}' isn't finite"
+      :bad_share_total(name) => "the shares in the founding of '{name}' don't add up to 1"
+      :unknown_source(name, source) =>
+        "'{name}' is founded from '{source}', which isn't a population"
+      :bad_source_share(name, source) =>
+        "the share of '{source}' in the founding of '{name}' must be from 0 to 1"
+      :late_source(name, source) =>
+        "'{name}' is founded from '{source}', which isn't founded earlier"
       :bad_migration_rate(from, to) =>
         "the rate of migration from '{from}' to '{to}' must be finite and at least 0"
       :bad_migration_date(index) => "the start or end of migration {index} isn't finite"
@@ -72,7 +97,10 @@ GrowError is Shown {
         "pulse {index} names '{name}', which isn't a population"
       :bad_pulse_date(index) => "the date of pulse {index} isn't finite"
       :bad_pulse_share(index) => "the share of pulse {index} must be from 0 to 1"
+      :early_pulse(index, name) => "pulse {index} is dated before the founding of '{name}'"
       :bad_sample_date(name) => "the date of sample '{name}' isn't finite"
+      :early_sample(name, population) =>
+        "sample '{name}' is dated before the founding of '{population}'"
       :never_meet(a, b) => "lineages in '{a}' and '{b}' can never meet"
       :too_many_moves(limit) => "the lineages hadn't met after max_moves = {limit} moves"
       :out_of_range => "the sizes, rates or dates are too extreme for 64-bit floats"
@@ -90,18 +118,29 @@ pub fn Route.runs_just_before(self, date: F64) -> Bool {
 // Where a route is in a plan.
 pub data RouteId { to: Size, slot: Size }
 
+// It leaves out any source whose share is 0.
+pub data PlannedFounding { date: F64, sources: List<PlannedSource> }
+
+pub data PlannedSource { population: Size, share: F64 }
+
 pub data PlannedPulse { from: Size, to: Size, date: F64, share: F64 }
 
 // The checked input, with a number in place of each population's name.
 pub data Plan {
   tips: List<Tip>,
-  routes: List<List<Route>>,    // For each population, where its migrants come from.
-  periods: List<List<Period>>,  // For each population, its sizes.
+  routes: List<List<Route>>,          // For each population, where its migrants come from.
+  periods: List<List<Period>>,        // For each population, its sizes.
+  foundings: List<PlannedFounding?>,  // For each population.
   pulses: List<PlannedPulse>,
   generation: F64,
 }
 
 pub fn Plan.route(self, id: RouteId) -> Route { @routes[id.to][id.slot] }
+
+pub fn Plan.sources(self, population: Size) -> [PlannedSource] {
+  founding = @foundings[population] else panic("only a founded population has sources")
+  founding.sources
+}
 
 pub fn make_plan(world: World, samples: [Sample]) -> Plan {
   claim if succeeds { result.is_for(world, samples) and result.has_valid_dates() }
@@ -116,17 +155,53 @@ pub fn make_plan(world: World, samples: [Sample]) -> Plan {
   for population in world.populations { population.check() }
 
   numbers = world.population_numbers()
+  foundings = world.planned_foundings(numbers)
   routes = world.routes(numbers)
   pulses = world.planned_pulses(numbers)
   tips = world.tips(samples, numbers)
   periods = world.populations.map(population => sizes.periods(population.size, population.resizes))
-  plan = Plan { tips, routes, periods, pulses, generation: world.generation }
+  plan = Plan { tips, routes, periods, foundings, pulses, generation: world.generation }
   if plan.find_separated() is some((a, b)) {
     fail GrowError.never_meet(world.populations[min(a, b)].name, world.populations[max(a, b)].name)
   }
 
   plan
 }
+
+fn World.planned_foundings(self, numbers: Map<Text, Size>) -> List<PlannedFounding?> {
+  var planned = List<PlannedFounding?>()
+  for population in @populations { planned.push(@planned_founding(population, numbers)) }
+  planned
+}
+
+fn World.planned_founding(
+  self,
+  population: Population,
+  numbers: Map<Text, Size>,
+) -> PlannedFounding? {
+  founding = try population.founding
+  name = population.name
+  var sources = List<PlannedSource>()
+  for source in founding.sources {
+    from =
+      numbers.get(source.population) else fail GrowError.unknown_source(name, source.population)
+    if not is_share(source.share) { fail GrowError.bad_source_share(name, source.population) }
+    if @populations[from].first_date() >= founding.date {
+      fail GrowError.late_source(name, source.population)
+    }
+
+    if source.share > 0.0 {
+      sources.push(PlannedSource { population: from, share: source.share })
+    }
+  }
+
+  if not (founding.total_share() - 1.0).abs() <= 1e-9 { fail GrowError.bad_share_total(name) }
+  PlannedFounding { date: founding.date, sources }
+}
+
+internal fn Founding.total_share(self) -> F64 { @sources.sum(source => source.share) }
+
+fn Population.first_date(self) -> F64 { @founding?.date else -F64.infinity() }
 
 fn World.routes(self, numbers: Map<Text, Size>) -> List<List<Route>> {
   proved require @has_numbers(numbers)
@@ -140,7 +215,8 @@ fn World.routes(self, numbers: Map<Text, Size>) -> List<List<Route>> {
     from = number_of(migration.from, numbers)
     to = number_of(migration.to, numbers)
     migration.check(index)
-    start = migration.start else -F64.infinity()
+    both_founded = max(@populations[from].first_date(), @populations[to].first_date())
+    start = max(migration.start else both_founded, both_founded)
     end = migration.end else F64.infinity()
 
     // The zeros and the diagonal of a migration matrix move nobody.
@@ -159,6 +235,11 @@ fn World.planned_pulses(self, numbers: Map<Text, Size>) -> List<PlannedPulse> {
     to = numbers.get(pulse.to) else fail GrowError.unknown_pulse_population(index, pulse.to)
     if not pulse.date.is_finite() { fail GrowError.bad_pulse_date(index) }
     if not is_share(pulse.share) { fail GrowError.bad_pulse_share(index) }
+    if pulse.date < @populations[from].first_date() {
+      fail GrowError.early_pulse(index, pulse.from)
+    }
+
+    if pulse.date < @populations[to].first_date() { fail GrowError.early_pulse(index, pulse.to) }
     planned.push(PlannedPulse { from, to, date: pulse.date, share: pulse.share })
   }
 
@@ -179,7 +260,12 @@ fn World.tips(self, samples: [Sample], numbers: Map<Text, Size>) -> List<Tip> {
   var tips = List<Tip>()
   for sample in samples {
     if not sample.date.is_finite() { fail GrowError.bad_sample_date(sample.name) }
-    tips.push(Tip { date: sample.date, population: number_of(sample.population, numbers) })
+    population = number_of(sample.population, numbers)
+    if sample.date < @populations[population].first_date() {
+      fail GrowError.early_sample(sample.name, sample.population)
+    }
+
+    tips.push(Tip { date: sample.date, population })
   }
 
   tips
@@ -208,6 +294,7 @@ fn Plan.starts(self) -> (List<Size>, List<Size>) {
 // Whether the ways between populations may change over time.
 fn Plan.is_dated(self) -> Bool {
   not @pulses.is_empty()
+    or @foundings.any(founding => founding is not none)
     or @routes.any(routes => routes.any(route => route.start.is_finite() or route.end.is_finite()))
 }
 
@@ -235,6 +322,9 @@ fn Population.check(self) {
   claim succeeds == @is_valid()
 
   if not is_positive(@size) { fail GrowError.bad_size(@name) }
+  if @founding is some(founding) and not founding.date.is_finite() {
+    fail GrowError.bad_founding_date(@name)
+  }
 
   var previous_date = -F64.infinity()
   for index, resize in @resizes {
@@ -244,6 +334,7 @@ fn Population.check(self) {
       fail GrowError.bad_resize(@name, index)
     }
 
+    if start < @first_date() { fail GrowError.early_resize(@name, index) }
     previous_date = resize.date
   }
 }

@@ -16,3 +16,19 @@ test "a refusal of a dated world says what's wrong and where" {
   expect "{GrowError.bad_pulse_date(2)}" == "the date of pulse 2 isn't finite"
   expect "{GrowError.bad_pulse_share(2)}" == "the share of pulse 2 must be from 0 to 1"
 }
+
+test "a refusal over a founding says what's wrong and where" {
+  expect "{GrowError.bad_founding_date("Ely")}" == "the date of the founding of 'Ely' isn't finite"
+  expect "{GrowError.bad_share_total("Ely")}"
+    == "the shares in the founding of 'Ely' don't add up to 1"
+  expect "{GrowError.unknown_source("Ely", "York")}"
+    == "'Ely' is founded from 'York', which isn't a population"
+  expect "{GrowError.bad_source_share("Ely", "York")}"
+    == "the share of 'York' in the founding of 'Ely' must be from 0 to 1"
+  expect "{GrowError.late_source("Ely", "York")}"
+    == "'Ely' is founded from 'York', which isn't founded earlier"
+  expect "{GrowError.early_resize("Ely", 0)}" == "resize 0 of 'Ely' begins before its founding"
+  expect "{GrowError.early_pulse(2, "Ely")}" == "pulse 2 is dated before the founding of 'Ely'"
+  expect "{GrowError.early_sample("A", "Ely")}"
+    == "sample 'A' is dated before the founding of 'Ely'"
+}
