@@ -16,10 +16,8 @@ pub fn distant_places(
   var reach = Reach.new(plan)
   for at, appointment in appointments {
     match appointment.event {
-      :sample(sample) => if first <= sample < end {
-        reach.enter(plan.tips[sample].population, plan)
-      }
-      :pulse(index) => reach.follow_pulse(plan.pulses[index], plan)
+      :sample(sample) => if first <= sample < end { reach.set(plan.tips[sample].population, true) }
+      :pulse(index) => reach.follow_pulse(plan.pulses[index])
       :founding(population) => reach.follow_founding(population, plan)
       :route_opens(id) => reach.untried.push(id)
       :route_closes(_) | :period(_, _) => {}
@@ -37,52 +35,57 @@ pub fn distant_places(
   places
 }
 
+// Trying every route at every date would be quadratic. So once a route has been tried, it waits for
+// a change in the one population that could make it matter again, or is dropped if it has closed.
 type Reach {
-  // For each population, whether a lineage can be in it now.
-  can_hold: List<Bool>,
-  // The routes that may lead somewhere new. Trying all the routes at each date would be quadratic.
-  untried: List<RouteId> = [],
-  // For each population, the routes by which lineages are traced into it.
-  entrances: List<List<RouteId>>,
+  can_hold: List<Bool>,          // For each population, whether a lineage can be in it now.
+  waiting: List<List<RouteId>>,  // For each population.
+  untried: List<RouteId>,
 }
 
 fn Reach.new(plan: Plan) -> Reach {
-  var entrances = List.filled(plan.routes.size, List<RouteId>())
+  var untried = List<RouteId>()
   for to, routes in plan.routes {
-    for slot, route in routes { entrances[route.from].push(RouteId { to, slot }) }
+    for slot in 0..routes.size { untried.push(RouteId { to, slot }) }
   }
 
-  Reach { can_hold: List.filled(plan.routes.size, false), entrances }
+  count = plan.routes.size
+  Reach {
+    can_hold: List.filled(count, false),
+    waiting: List.filled(count, List<RouteId>()),
+    untried,
+  }
 }
 
-fn Reach.enter(edit self, population: Size, plan: Plan) {
-  if @can_hold[population] { return }
-  @can_hold[population] = true
-  for slot in 0..plan.routes[population].size { @untried.push(RouteId { to: population, slot }) }
+fn Reach.set(edit self, population: Size, can_hold: Bool) {
+  if @can_hold[population] == can_hold { return }
+  @can_hold[population] = can_hold
+  @untried.extend(@waiting[population])
+  @waiting[population].clear()
 }
 
-fn Reach.follow_pulse(edit self, pulse: PlannedPulse, plan: Plan) {
+fn Reach.follow_pulse(edit self, pulse: PlannedPulse) {
   if not @can_hold[pulse.to] { return }
-  @enter(pulse.from, plan)
-  if pulse.share == 1.0 { @vacate(pulse.to) }
+  @set(pulse.from, true)
+  if pulse.share == 1.0 { @set(pulse.to, false) }
 }
 
 fn Reach.follow_founding(edit self, population: Size, plan: Plan) {
   if not @can_hold[population] { return }
-  for source in plan.sources(population) { @enter(source.population, plan) }
-  @vacate(population)
-}
-
-// Every lineage leaves the population, though migration may bring some back.
-fn Reach.vacate(edit self, population: Size) {
-  @can_hold[population] = false
-  @untried.extend(@entrances[population])
+  for source in plan.sources(population) { @set(source.population, true) }
+  @set(population, false)
 }
 
 // Follows the routes that run just before this date, as far as they go.
 fn Reach.migrate(edit self, date: F64, plan: Plan) {
   while @untried.pop() is some(id) {
     route = plan.route(id)
-    if @can_hold[id.to] and route.runs_just_before(date) { @enter(route.from, plan) }
+    if not route.runs_just_before(date) { continue }
+    if @can_hold[id.to] {
+      @set(route.from, true)
+      @waiting[route.from].push(id)
+    } else {
+      @waiting[id.to].push(id)
+    }
   }
 }

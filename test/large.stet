@@ -1,6 +1,6 @@
 // Runs the package at sizes where anything quadratic or recursive would show, and prints the times.
 
-import lineage { Migration, Population, Resize, Sample, World }
+import lineage { Founding, Migration, Population, Pulse, Resize, Sample, Source, World }
 import random
 
 data WrongSequence { sample: Size }
@@ -27,6 +27,30 @@ fn star(count: Size) -> World {
     populations: List.filled_by(count, i => Population { name: "{i}", size: 100.0 }),
     migrations: List.filled_by(count, i => Migration { from: "0", to: "{i}", rate: 0.01 }),
   }
+}
+
+// Each island is founded from the one before it, and they all trade with the first.
+fn chain(count: Size) -> World {
+  var world = star(count)
+  for i in 1..count {
+    sources: List<Source> = [Source { population: "{i - 1}", share: 1.0 }]
+    world.populations[i].founding = Founding { date: 0.01 * F64(i - count), sources }
+    world.migrations.push(Migration { from: "{i}", to: "0", rate: 1e-7 })
+  }
+
+  world
+}
+
+// Two islands whose rate of migration keeps changing, with a pulse at each change.
+fn seasons(count: Size) -> World {
+  var world = star(2)
+  for i in 0..count {
+    date = -F64(i)
+    world.migrations.push(Migration { from: "1", to: "0", rate: 0.1, start: date - 0.5, end: date })
+    world.pulses.push(Pulse { from: "0", to: "1", date, share: 1.0 })
+  }
+
+  world
 }
 
 // The samples go round the populations, and each is `gap` earlier than the one before.
@@ -65,4 +89,6 @@ fn main() {
   run("a deep tree", ring(1, 1.0, 0.0), 300_000, 50.0, 100, 1e-4)
   run("many populations", star(100_000), 200_000, 0.0, 100, 1e-4)
   run("many moves", ring(300, 100.0, 0.5), 3000, 0.0, 100, 1e-4)
+  run("many foundings", chain(100_000), 200_000, 0.0, 100, 1e-4)
+  run("many pulses and dated migrations", seasons(100_000), 10_000, 10.0, 100, 1e-4)
 }
