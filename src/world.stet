@@ -1,7 +1,7 @@
 // What the caller describes, and the checks on it. Dates count forward in any one unit, such as
 // years, and every rate is per that unit.
 
-part stranding, validity
+part errors, plan, stranding, validity
 
 import ./appointments { schedule }
 import ./meeting
@@ -42,105 +42,6 @@ pub data Migration { from: Text, to: Text, rate: F64, start: F64? = none, end: F
 pub data Pulse { from: Text, to: Text, date: F64, share: F64 }
 
 pub data Sample { name: Text, date: F64, population: Text }
-
-// Why no tree was grown.
-pub type GrowError =
-  | no_samples
-  | bad_generation
-  | duplicate_population(Text)
-  | unknown_population(Text)
-  | bad_size(Text)  // The population's name.
-  | bad_resize(Text, Size)  // The population's name, and a position in its resizes.
-  | early_resize(Text, Size)  // The same, for one that begins before the founding.
-  | bad_founding_date(Text)  // The population's name.
-  | bad_share_total(Text)  // The population's name.
-  | unknown_source(Text, Text)  // The names of the founded population and of the source.
-  | bad_source_share(Text, Text)  // The same.
-  | late_source(Text, Text)  // The same, for a source that isn't founded earlier.
-  | bad_migration_rate(Text, Text)  // The migration's `from` and `to`.
-  | bad_migration_date(Size)  // A position in the migrations.
-  | backward_migration(Size)  // A position in the migrations.
-  | unknown_pulse_population(Size, Text)  // A position in the pulses, and the name that it gives.
-  | bad_pulse_date(Size)  // A position in the pulses.
-  | bad_pulse_share(Size)  // A position in the pulses.
-  | early_pulse(Size, Text)  // That position, and the population that isn't founded yet.
-  | bad_sample_date(Text)  // The sample's name.
-  | early_sample(Text, Text)  // The sample's name, and its population's.
-  | never_meet(Text, Text)  // Two populations in which lineages could be stranded.
-  | too_many_moves(Size)  // The caller's `max_moves`.
-  | out_of_range
-
-GrowError is Shown {
-  fn text(self) -> Text {
-    match self {
-      :no_samples => "there are no samples"
-      :bad_generation => "the length of a generation must be finite and above 0"
-      :duplicate_population(name) => "two populations are named '{name}'"
-      :unknown_population(name) => "no population is named '{name}'"
-      :bad_size(name) => "each size of '{name}' must be finite and above 0"
-      :bad_resize(name, index) =>
-        "resize {index} of '{name}' needs finite dates that are in order with the others"
-      :early_resize(name, index) => "resize {index} of '{name}' begins before its founding"
-      :bad_founding_date(name) => "the date of the founding of '{name}' isn't finite"
-      :bad_share_total(name) => "the shares in the founding of '{name}' don't add up to 1"
-      :unknown_source(name, source) =>
-        "'{name}' is founded from '{source}', which isn't a population"
-      :bad_source_share(name, source) =>
-        "the share of '{source}' in the founding of '{name}' must be from 0 to 1"
-      :late_source(name, source) =>
-        "'{name}' is founded from '{source}', which isn't founded earlier"
-      :bad_migration_rate(from, to) =>
-        "the rate of migration from '{from}' to '{to}' must be finite and at least 0"
-      :bad_migration_date(index) => "the start or end of migration {index} isn't finite"
-      :backward_migration(index) => "migration {index} ends before it starts"
-      :unknown_pulse_population(index, name) =>
-        "pulse {index} names '{name}', which isn't a population"
-      :bad_pulse_date(index) => "the date of pulse {index} isn't finite"
-      :bad_pulse_share(index) => "the share of pulse {index} must be from 0 to 1"
-      :early_pulse(index, name) => "pulse {index} is dated before the founding of '{name}'"
-      :bad_sample_date(name) => "the date of sample '{name}' isn't finite"
-      :early_sample(name, population) =>
-        "sample '{name}' is dated before the founding of '{population}'"
-      :never_meet(a, b) => "lineages in '{a}' and '{b}' can never meet"
-      :too_many_moves(limit) => "the lineages hadn't met after max_moves = {limit} moves"
-      :out_of_range => "the sizes, rates or dates are too extreme for 64-bit floats"
-    }
-  }
-}
-
-// A way for a lineage to leave a population, going back in time. It runs between its two dates.
-pub data Route { from: Size, rate: F64, start: F64 = -F64.infinity(), end: F64 = F64.infinity() }
-
-pub fn Route.runs_just_before(self, date: F64) -> Bool {
-  (@start < date or @start == -F64.infinity()) and date <= @end
-}
-
-// Where a route is in a plan.
-pub data RouteId { to: Size, slot: Size }
-
-// It leaves out any source whose share is 0.
-pub data PlannedFounding { date: F64, sources: List<PlannedSource> }
-
-pub data PlannedSource { population: Size, share: F64 }
-
-pub data PlannedPulse { from: Size, to: Size, date: F64, share: F64 }
-
-// The checked input, with a number in place of each population's name.
-pub data Plan {
-  tips: List<Tip>,
-  routes: List<List<Route>>,          // For each population, where its migrants come from.
-  periods: List<List<Period>>,        // For each population, its sizes.
-  foundings: List<PlannedFounding?>,  // For each population.
-  pulses: List<PlannedPulse>,
-  generation: F64,
-}
-
-pub fn Plan.route(self, id: RouteId) -> Route { @routes[id.to][id.slot] }
-
-pub fn Plan.sources(self, population: Size) -> [PlannedSource] {
-  founding = @foundings[population] else panic("only a founded population has sources")
-  founding.sources
-}
 
 pub fn make_plan(world: World, samples: [Sample]) -> Plan {
   claim if succeeds { result.is_for(world, samples) and result.has_valid_dates() }
@@ -271,42 +172,6 @@ fn World.tips(self, samples: [Sample], numbers: Map<Text, Size>) -> List<Tip> {
   tips
 }
 
-fn Plan.find_separated(self) -> (Size, Size)? {
-  proved require meeting.is_graph(@links())
-
-  // A lone sample has nobody to meet.
-  if @tips.size < 2 { return none }
-  (first, others) = @starts()
-  meeting.find_separated(@links(), first, others)
-}
-
-// Where the first sample's lineage can be once only the links are left, and where the others' can.
-fn Plan.starts(self) -> (List<Size>, List<Size>) {
-  if not @is_dated() {
-    return ([@tips[0].population], @tips[1..].map(tip => tip.population))
-  }
-
-  appointments = schedule(self)
-  first = reach.distant_places(self, appointments, 0, 1)
-  (first, reach.distant_places(self, appointments, 1, @tips.size))
-}
-
-// Whether the ways between populations may change over time.
-fn Plan.is_dated(self) -> Bool {
-  not @pulses.is_empty()
-    or @foundings.any(founding => founding is not none)
-    or @routes.any(routes => routes.any(route => route.start.is_finite() or route.end.is_finite()))
-}
-
-// The sources of the routes that run in the distant past, before every date.
-fn Plan.links(self) -> List<List<Size>> {
-  @routes.map(routes => routes.filter_map(route => if route.start.is_finite() {
-    none
-  } else {
-    route.from
-  }))
-}
-
 fn Migration.check(self, index: Size) {
   if not (@rate == 0.0 or is_positive(@rate)) { fail GrowError.bad_migration_rate(@from, @to) }
   for bound in [@start, @end] {
@@ -412,25 +277,4 @@ pub spec fn Plan.is_for(self, world: World, samples: [Sample]) -> Bool {
   @tips.size == samples.size
     and (every i, tip in @tips { world.places(samples[i], tip.date, tip.population) })
     and world.has_routes(@routes)
-}
-
-// Whether the nodes begin with the plan's samples, and have moved only by its routes.
-pub spec fn Plan.is_followed_by(self, nodes: [Node]) -> Bool {
-  nodes.size >= @tips.size
-    and (every i, tip in @tips {
-      nodes[i].date == tip.date and nodes[i].population == tip.population
-    })
-    and every node in nodes {
-      every move in node.moves { @has_route(move.from, move.to) }
-    }
-}
-
-pub spec fn Plan.has_route(self, from: Int, to: Int) -> Bool {
-  0 <= to < @routes.size and any route in @routes[to] { route.from == from }
-}
-
-pub spec fn Plan.has_valid_dates(self) -> Bool {
-  (every tip in @tips { tip.date.is_finite() }) and every periods in @periods {
-    every period in periods { period.start < period.end }
-  }
 }
