@@ -3,7 +3,7 @@
 //
 // Give it a number as the seed for another tradition.
 
-import lineage { History, Migration, Population, Resize, Sample, World }
+import lineage { Founding, History, Migration, Population, Resize, Sample, Source, World }
 import random { Rng }
 
 const abbeys = World {
@@ -13,7 +13,18 @@ const abbeys = World {
       size: 3.0,
       resizes: [Resize { since: 900.0, date: 1300.0, size: 12.0 }],
     },
-    Population { name: "Ely", size: 8.0, resizes: [Resize { date: 1349.0, size: 3.0 }] },
+    Population {
+      name: "Ely",
+      size: 8.0,
+      resizes: [Resize { date: 1349.0, size: 3.0 }],
+      founding: Founding {
+        date: 1200.0,
+        sources: [
+          Source { population: "York", share: 0.7 },
+          Source { population: "Iona", share: 0.3 },
+        ],
+      },
+    },
     Population { name: "York", size: 6.0 },
   ],
   migrations: [
