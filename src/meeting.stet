@@ -23,25 +23,36 @@ pub fn find_separated(links: [List<Size>], first: [Size], others: [Size]) -> (Si
   claim if result is none {
     every a in 0..links.size {
       every b in 0..links.size {
-        if is_reached(links, first + others, a) and is_reached(links, first + others, b) {
-          can_meet(links, a, b)
-        }
+        if is_reached(links, first, a) and is_reached(links, others, b) { can_meet(links, a, b) }
       }
     }
   }
 
   visited = reached_from(links, first + others)
+  prove every p: Size {
+    visited.has(p) == (is_reached(links, first, p) or is_reached(links, others, p))
+  }
+
   back_links = reversed(links)
   hub = find_dead_end(back_links, visited)
+  proof is_last_stop(links, back_links, first + others, visited, hub)
 
   var leads_to_hub = List.filled(links.size, false)
   _ = spread(back_links, [hub], edit leads_to_hub)
   proof reversal_keeps_paths(links, back_links)
+  prove every p in 0..links.size { leads_to_hub[p] == leads_to(links, p, hub) }
 
   // The stray has to be another lineage than the one that gets to the hub.
   candidates = if first.any(start => leads_to_hub[start]) { others + visited } else { copy first }
   stray = try candidates.first_where(population => not leads_to_hub[population])
-  (hub, find_dead_end(back_links, reached_from(links, [stray])))
+  onward = reached_from(links, [stray])
+  far_end = find_dead_end(back_links, onward)
+  proof is_last_stop(links, back_links, [stray], onward, far_end)
+  prove leads_to(links, stray, far_end) and not leads_to(links, stray, hub)
+  prove (is_reached(links, first, hub) and is_reached(links, others, stray))
+    or (is_reached(links, first, stray) and is_reached(links, others, hub))
+  proof paths_join(links)
+  (hub, far_end)
 }
 
 fn reached_from(links: [List<Size>], starts: [Size]) -> List<Size> {
@@ -187,6 +198,36 @@ spec fn are_opposite(links: [List<Size>], back_links: [List<Size>]) -> Bool {
   links.size == back_links.size and every a in 0..links.size {
     every b in 0..links.size { links[a].has(b) == back_links[b].has(a) }
   }
+}
+
+proof fn paths_join(links: [List<Size>]) {
+  claim every a in 0..links.size {
+    every b in 0..links.size {
+      every c in 0..links.size {
+        if leads_to(links, a, b) and leads_to(links, b, c) { leads_to(links, a, c) }
+      }
+    }
+  }
+}
+
+// What `find_dead_end` returns is a dead end, if it's given all that some starts lead to.
+proof fn is_last_stop(
+  links: [List<Size>],
+  back_links: [List<Size>],
+  starts: [Size],
+  visited: [Size],
+  found: Size,
+) {
+  require is_graph(links), is_graph(back_links), are_opposite(links, back_links)
+  require visited.has(found), every p: Size { visited.has(p) == is_reached(links, starts, p) }
+  require every other in visited {
+    if leads_to(back_links, other, found) { leads_to(back_links, found, other) }
+  }
+
+  claim is_dead_end(links, found)
+
+  reversal_keeps_paths(links, back_links)
+  paths_join(links)
 }
 
 proof fn reversal_keeps_paths(links: [List<Size>], back_links: [List<Size>]) {
