@@ -46,10 +46,12 @@ pub fn grow(world: World, samples: [Sample], edit rng: Rng, max_moves: Size? = n
     }
   }
 
-  // No lineage gets to a population by a way that the caller didn't give.
+  // No lineage gets to a population by a way that the caller didn't give, or on a date when that
+  // way doesn't apply. None is in a population before its founding.
   claim if succeeds {
     every node in result.nodes {
-      every move in node.moves { world.has_migration(move.from, move.to) }
+      world.exists_on(node.population, node.date)
+        and every move in node.moves { world.allows(move) }
     }
   }
 

@@ -72,6 +72,7 @@ pub fn Forest.merge(edit self, population: Size, slot: Size, other_slot: Size) {
 
   claim @keeps_trails(old self) and @has_same_clock_and_samples(old self)
   claim count_moves(@nodes) == count_moves(old @nodes)
+  claim @stays_where_it_was(old self)
 
   left = @lineages[population][slot]
   right = @lineages[population][other_slot]
@@ -115,6 +116,31 @@ pub spec fn Forest.keeps_trails(self, earlier: Forest) -> Bool {
       node.moves.is_empty()
     }
   }
+}
+
+// Whether the nodes have kept their dates and populations, and have no new move but this one.
+pub spec fn Forest.has_only_added(self, added: Move, earlier: Forest) -> Bool {
+  @nodes.size == earlier.nodes.size and every i, node in @nodes {
+    identical(node.date, earlier.nodes[i].date)
+      and node.population == earlier.nodes[i].population
+      and (identical(node.moves, earlier.nodes[i].moves)
+        or identical(node.moves, earlier.nodes[i].moves + [added]))
+  }
+}
+
+// Whether a lineage is in this population now.
+pub spec fn Forest.occupies(self, population: Int) -> Bool {
+  @lineages.get(population) is some(present) and present.size > 0
+}
+
+// Whether any new node is dated now, and nothing is in a population that was empty.
+pub spec fn Forest.stays_where_it_was(self, earlier: Forest) -> Bool {
+  (every population: Size {
+    if @occupies(population) { earlier.occupies(population) }
+  })
+    and every i in earlier.nodes.size..@nodes.size {
+      @nodes[i].date == @now and earlier.occupies(@nodes[i].population)
+    }
 }
 
 // Whether the node has no parent yet, and its lineage is in this population at this date.

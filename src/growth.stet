@@ -2,15 +2,15 @@
 // merge and move is drawn directly, so the generations in between cost nothing.
 
 import random { Rng }
-import ./appointments { schedule }
+import ./appointments { Appointment, is_schedule, schedule }
 import ./sizes { Period }
-import ./tree { Cause, Forest, Tree, count_moves }
+import ./tree { Cause, Forest, Move, Tree, count_moves }
 import ./waits
 import ./weights { Weights }
-import ./world { GrowError, Plan, PlannedPulse, Route, RouteId }
+import ./world { GrowError, Plan, Route, RouteId }
 
 pub fn grow(plan: Plan, edit rng: Rng, max_moves: Size?) -> Tree {
-  proved require plan.has_valid_dates()
+  proved require plan.is_valid()
 
   claim if succeeds {
     result.sample_count == plan.tips.size and plan.is_followed_by(result.nodes)
@@ -25,26 +25,21 @@ pub fn grow(plan: Plan, edit rng: Rng, max_moves: Size?) -> Tree {
   appointments = schedule(plan)
   for at, appointment in appointments {
     invariant at == appointments.size or appointments[at].date <= forest.now
+    invariant forest.now == if at == 0 { F64.infinity() } else { appointments[at - 1].date }
+    invariant plan.is_followed_by(forest.nodes) and process.has_counted(forest)
+    invariant forest.is_complete() or has_left_founded(forest, appointments[..at])
 
+    proof lineages_can_go_on(forest, plan, appointments, at, appointment.date)
     process.run_until(appointment.date, plan, edit forest, edit rng)
+    proof founded_stay_empty(forest, plan, appointments, at)
     forest.go_back_to(appointment.date)
-    match appointment.event {
-      :sample(sample) => {
-        forest.start(sample)
-        process.refresh(plan.tips[sample].population, forest)
-      }
-      :pulse(index) => process.trace_pulse(plan.pulses[index], edit forest, edit rng)
-      :founding(population) => process.trace_founding(population, plan, edit forest, edit rng)
-      :period(population, period) => {
-        process.periods[population] = period
-        process.refresh(population, forest)
-      }
-      :route_opens(id) => process.set_rate(id, plan.route(id).rate, forest)
-      :route_closes(id) => process.set_rate(id, 0.0, forest)
-    }
+    spec due = forest
+    process.keep(appointment, plan, edit forest, edit rng)
+    proof appointment_leaves_founded(due, forest, plan, appointments, at)
   }
 
   // The lineages are sure to meet, so this only falls short if the date overflows.
+  proof lineages_can_go_on(forest, plan, appointments, appointments.size, -F64.infinity())
   process.run_until(-F64.infinity(), plan, edit forest, edit rng)
   if not forest.is_complete() { fail GrowError.out_of_range }
   tree = forest.into_tree()
@@ -77,6 +72,37 @@ fn latest_rate(route: Route) -> F64 {
   if route.end.is_finite() { 0.0 } else { route.rate }
 }
 
+fn Process.keep(
+  edit self,
+  appointment: Appointment,
+  plan: Plan,
+  edit forest: Forest,
+  edit rng: Rng,
+) {
+  proved require plan.is_valid() and plan.is_followed_by(forest.nodes) and @has_counted(forest)
+  proved require appointment.is_from(plan) and forest.now == appointment.date
+
+  claim @has_counted(forest) and forest.nodes.size == (old forest).nodes.size
+  claim plan.is_followed_by(forest.nodes) and forest.has_same_clock_and_samples(old forest)
+  claim if succeeds { respects_foundings(appointment, old forest, forest, plan) }
+  claim if fails error { error is :too_many_moves(limit) and @max_moves == limit }
+
+  match appointment.event {
+    :sample(sample) => {
+      forest.start(sample)
+      @refresh(plan.tips[sample].population, forest)
+    }
+    :pulse(index) => @trace_pulse(index, plan, edit forest, edit rng)
+    :founding(population) => @trace_founding(population, plan, edit forest, edit rng)
+    :period(population, period) => {
+      @periods[population] = period
+      @refresh(population, forest)
+    }
+    :route_opens(id) => @set_rate(id, plan.route(id).rate, forest)
+    :route_closes(id) => @set_rate(id, 0.0, forest)
+  }
+}
+
 fn Process.set_rate(edit self, id: RouteId, rate: F64, forest: Forest) {
   @route_rates[id.to].set(id.slot, rate)
   @refresh(id.to, forest)
@@ -84,11 +110,14 @@ fn Process.set_rate(edit self, id: RouteId, rate: F64, forest: Forest) {
 
 // Draws the events back to the date `end`, or until the tree is complete.
 fn Process.run_until(edit self, end: F64, plan: Plan, edit forest: Forest, edit rng: Rng) {
-  proved require end <= forest.now and plan.is_followed_by(forest.nodes)
+  proved require plan.is_valid() and end <= forest.now and plan.is_followed_by(forest.nodes)
+  proved require forest.is_complete() or can_stay_until(end, forest, plan)
   proved require @has_counted(forest)
 
   claim @has_counted(forest)
   claim end <= forest.now and plan.is_followed_by(forest.nodes)
+  claim forest.is_complete() or can_stay_until(end, forest, plan)
+  claim if end == (old forest).now { identical(forest, old forest) }
   claim forest.sample_count == (old forest).sample_count
   claim if fails error { error is :out_of_range | :too_many_moves(_) }
   claim if fails :too_many_moves(limit) { @max_moves == limit and @move_count == limit }
@@ -98,6 +127,8 @@ fn Process.run_until(edit self, end: F64, plan: Plan, edit forest: Forest, edit 
   var elapsed = 0.0
   while not forest.is_complete() and @rates.total() != 0.0 {
     invariant end <= forest.now and plan.is_followed_by(forest.nodes)
+    invariant forest.is_complete() or can_stay_until(end, forest, plan)
+    invariant if end == start { identical(forest, old forest) }
     invariant elapsed >= 0.0 and start - elapsed <= forest.now
 
     elapsed += waits.draw(@rates.total(), edit rng)
@@ -109,28 +140,29 @@ fn Process.run_until(edit self, end: F64, plan: Plan, edit forest: Forest, edit 
     // A rate that overflowed only matters now, since one that lasts no time brings no event.
     if not (date.is_finite() and @rates.total().is_finite()) { fail GrowError.out_of_range }
     forest.go_back_to(date)
-    @draw_event(plan, edit forest, edit rng)
+    @draw_event(end, plan, edit forest, edit rng)
   }
 }
 
-fn Process.draw_event(edit self, plan: Plan, edit forest: Forest, edit rng: Rng) {
-  proved require plan.is_followed_by(forest.nodes)
-  proved require @has_counted(forest)
+fn Process.draw_event(edit self, end: F64, plan: Plan, edit forest: Forest, edit rng: Rng) {
+  proved require plan.is_valid() and end <= forest.now and plan.is_followed_by(forest.nodes)
+  proved require @has_counted(forest) and can_stay_until(end, forest, plan)
 
-  claim @has_counted(forest)
+  claim @has_counted(forest) and can_stay_until(end, forest, plan)
   claim plan.is_followed_by(forest.nodes) and forest.has_same_clock_and_samples(old forest)
 
   choice = @rates.pick(rng.float())
   if choice % 2 == 0 {
     @merge_in(choice / 2, edit forest, edit rng)
   } else {
-    @move_from(choice / 2, plan, edit forest, edit rng)
+    @move_from(choice / 2, end, plan, edit forest, edit rng)
   }
 }
 
 fn Process.merge_in(edit self, population: Size, edit forest: Forest, edit rng: Rng) {
   claim forest.keeps_trails(old forest) and forest.has_same_clock_and_samples(old forest)
   claim count_moves(forest.nodes) == count_moves((old forest).nodes)
+  claim forest.stays_where_it_was(old forest)
 
   // The merge was proposed at the rate for the period's smallest size. Keeping just this share of
   // the proposals gives exactly the rate for the size at this date.
@@ -144,20 +176,41 @@ fn Process.merge_in(edit self, population: Size, edit forest: Forest, edit rng: 
   @refresh(population, forest)
 }
 
-fn Process.move_from(edit self, population: Size, plan: Plan, edit forest: Forest, edit rng: Rng) {
-  proved require plan.is_followed_by(forest.nodes)
-  proved require @has_counted(forest)
+fn Process.move_from(
+  edit self,
+  population: Size,
+  end: F64,
+  plan: Plan,
+  edit forest: Forest,
+  edit rng: Rng,
+) {
+  proved require plan.is_valid() and end <= forest.now and plan.is_followed_by(forest.nodes)
+  proved require @has_counted(forest) and can_stay_until(end, forest, plan)
 
-  claim @has_counted(forest)
+  claim @has_counted(forest) and can_stay_until(end, forest, plan)
   claim plan.is_followed_by(forest.nodes) and forest.has_same_clock_and_samples(old forest)
 
   route = plan.routes[population][@route_rates[population].pick(rng.float())]
+  if not (route.start <= end and forest.now <= route.end) {
+    panic("a closed route has a rate of 0")
+  }
+
   slot = rng.below(forest.lineages[population].size)
   @trace_move(route.from, population, slot, :migration, edit forest)
 }
 
-fn Process.trace_pulse(edit self, pulse: PlannedPulse, edit forest: Forest, edit rng: Rng) {
+fn Process.trace_pulse(edit self, index: Size, plan: Plan, edit forest: Forest, edit rng: Rng) {
+  proved require plan.is_valid() and plan.is_followed_by(forest.nodes) and @has_counted(forest)
+  proved require plan.pulses.get(index) is some(due) and due.moves(due.from, due.to, forest.now)
+
+  claim @has_counted(forest) and forest.nodes.size == (old forest).nodes.size
+  claim plan.is_followed_by(forest.nodes) and forest.has_same_clock_and_samples(old forest)
+  claim every p: Size {
+    if forest.occupies(p) { (old forest).occupies(p) or p == plan.pulses[index].from }
+  }
+
   if forest.is_complete() { return }
+  pulse = plan.pulses[index]
 
   // The last lineage fills the slot of one that leaves, so in this order each gets just one chance.
   for slot in reverse 0..forest.lineages[pulse.to].size {
@@ -172,13 +225,41 @@ fn Process.trace_founding(
   edit forest: Forest,
   edit rng: Rng,
 ) {
+  proved require plan.is_valid() and plan.is_followed_by(forest.nodes) and @has_counted(forest)
+  proved require forest.now == plan.first_date(population)
+
+  claim @has_counted(forest) and forest.nodes.size == (old forest).nodes.size
+  claim plan.is_followed_by(forest.nodes) and forest.has_same_clock_and_samples(old forest)
+  claim every p: Size {
+    if forest.occupies(p) { (old forest).occupies(p) or plan.first_date(p) < forest.now }
+  }
+
+  claim if succeeds { forest.is_complete() or not forest.occupies(population) }
+
   if forest.is_complete() { return }
 
   sources = plan.sources(population)
   shares = Weights.of(sources.map(source => source.share))
   for slot in reverse 0..forest.lineages[population].size {
+    invariant plan.is_followed_by(forest.nodes)
+    invariant forest.lineages.get(population) is some(present) and present.size == slot
+
     source = sources[shares.pick(rng.float())]
+    prove plan.allows(Move {
+      date: forest.now,
+      from: source.population,
+      to: population,
+      cause: :founding,
+    })
+
+    spec before = forest
     @trace_move(source.population, population, slot, :founding, edit forest)
+    proof allowed_move_follows_plan(plan, before, forest, Move {
+      date: forest.now,
+      from: source.population,
+      to: population,
+      cause: :founding,
+    })
   }
 }
 
@@ -190,6 +271,11 @@ fn Process.trace_move(
   cause: Cause,
   edit forest: Forest,
 ) {
+  proved require @has_counted(forest)
+
+  claim @has_counted(forest)
+  claim forest.has_only_added(Move { date: forest.now, from, to, cause }, old forest)
+
   if @move_count == @max_moves { fail GrowError.too_many_moves(@move_count) }
   @move_count += 1
 
@@ -212,4 +298,83 @@ fn Process.refresh(edit self, population: Size, forest: Forest) {
 // Whether each move so far has been counted once, and they're within the caller's limit.
 spec fn Process.has_counted(self, forest: Forest) -> Bool {
   @move_count == count_moves(forest.nodes) and if @max_moves is some(limit) { @move_count <= limit }
+}
+
+// Whether every lineage is in a population that exists as far back as this date.
+spec fn can_stay_until(date: F64, forest: Forest, plan: Plan) -> Bool {
+  every population: Size {
+    if forest.occupies(population) { plan.exists_on(population, date) }
+  }
+}
+
+// Whether no lineage is in a population whose founding is among these appointments.
+spec fn has_left_founded(forest: Forest, kept: [Appointment]) -> Bool {
+  every appointment in kept {
+    if appointment.event is :founding(population) { not forest.occupies(population) }
+  }
+}
+
+// Whether an appointment put lineages only where they can be, and emptied any population it founds.
+spec fn respects_foundings(
+  appointment: Appointment,
+  before: Forest,
+  after: Forest,
+  plan: Plan,
+) -> Bool {
+  (if appointment.event is :founding(founded) {
+    after.is_complete() or not after.occupies(founded)
+  })
+    and every p: Size {
+      if after.occupies(p) and not before.occupies(p) {
+        plan.first_date(p) < appointment.date
+          or (plan.first_date(p) == appointment.date
+            and appointment.event is :sample(_) | :pulse(_))
+      }
+    }
+}
+
+proof fn founded_stay_empty(after: Forest, plan: Plan, appointments: [Appointment], at: Int) {
+  require is_schedule(appointments, plan), 0 <= at < appointments.size
+
+  claim if at > 0
+      and appointments[at].date != appointments[at - 1].date
+      and can_stay_until(appointments[at].date, after, plan) {
+    has_left_founded(after, appointments[..at])
+  }
+}
+
+proof fn appointment_leaves_founded(
+  before: Forest,
+  after: Forest,
+  plan: Plan,
+  appointments: [Appointment],
+  at: Int,
+) {
+  require is_schedule(appointments, plan), 0 <= at < appointments.size
+  require respects_foundings(appointments[at], before, after, plan)
+
+  claim if has_left_founded(before, appointments[..at]) {
+    after.is_complete() or has_left_founded(after, appointments[..at + 1])
+  }
+}
+
+// No founding comes before the next appointment, so the lineages can be traced back that far.
+proof fn lineages_can_go_on(
+  forest: Forest,
+  plan: Plan,
+  appointments: [Appointment],
+  at: Int,
+  date: F64,
+) {
+  require plan.is_valid(), is_schedule(appointments, plan), 0 <= at <= appointments.size
+  require forest.lineages.size == plan.routes.size
+  require date == if at < appointments.size { appointments[at].date } else { -F64.infinity() }
+
+  claim if has_left_founded(forest, appointments[..at]) { can_stay_until(date, forest, plan) }
+}
+
+proof fn allowed_move_follows_plan(plan: Plan, before: Forest, after: Forest, move: Move) {
+  require plan.is_followed_by(before.nodes), plan.allows(move), after.has_only_added(move, before)
+
+  claim plan.is_followed_by(after.nodes)
 }

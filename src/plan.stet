@@ -37,7 +37,7 @@ pub fn Plan.sources(self, population: Size) -> [PlannedSource] {
 }
 
 fn Plan.find_separated(self) -> (Size, Size)? {
-  proved require meeting.is_graph(@links())
+  proved require @is_valid()
 
   // A lone sample has nobody to meet.
   if @tips.size < 2 { return none }
@@ -47,6 +47,8 @@ fn Plan.find_separated(self) -> (Size, Size)? {
 
 // Where the first sample's lineage can be once only the links are left, and where the others' can.
 fn Plan.starts(self) -> (List<Size>, List<Size>) {
+  proved require @is_valid()
+
   if not @is_dated() {
     return ([@tips[0].population], @tips[1..].map(tip => tip.population))
   }
@@ -72,23 +74,89 @@ fn Plan.links(self) -> List<List<Size>> {
   }))
 }
 
-// Whether the nodes begin with the plan's samples, and have moved only by its routes.
+// Whether the nodes begin with the plan's samples, are in populations that exist, and have moved
+// only as the plan allows.
 pub spec fn Plan.is_followed_by(self, nodes: [Node]) -> Bool {
   nodes.size >= @tips.size
     and (every i, tip in @tips {
       nodes[i].date == tip.date and nodes[i].population == tip.population
     })
     and every node in nodes {
-      every move in node.moves { @has_route(move.from, move.to) }
+      @exists_on(node.population, node.date) and every move in node.moves { @allows(move) }
     }
 }
 
-pub spec fn Plan.has_route(self, from: Int, to: Int) -> Bool {
-  0 <= to < @routes.size and any route in @routes[to] { route.from == from }
+pub spec fn Plan.allows(self, move: Move) -> Bool {
+  @exists_on(move.from, move.date) and @exists_on(move.to, move.date) and match move.cause {
+    :migration => any route in @routes[move.to] {
+      route.from == move.from and route.start <= move.date <= route.end
+    }
+    :founding => @has_source(move.from, move.to, move.date)
+    :pulse => any pulse in @pulses { pulse.moves(move.from, move.to, move.date) }
+  }
+}
+
+pub spec fn Plan.has_source(self, from: Int, to: Int, date: F64) -> Bool {
+  @foundings.get(to) is some(some(founding))
+    and founding.date == date
+    and any source in founding.sources { source.population == from }
+}
+
+pub spec fn PlannedPulse.moves(self, from: Int, to: Int, date: F64) -> Bool {
+  @from == from and @to == to and @date == date and @share > 0.0 and from != to
+}
+
+pub spec fn Plan.first_date(self, population: Int) -> F64 {
+  if @foundings.get(population) is some(some(founding)) { founding.date } else { -F64.infinity() }
+}
+
+pub spec fn Plan.exists_on(self, population: Int, date: F64) -> Bool {
+  0 <= population < @routes.size and @first_date(population) <= date
+}
+
+// What the checks on the input leave true of a plan.
+pub spec fn Plan.is_valid(self) -> Bool {
+  @has_valid_dates() and @has_valid_foundings() and @has_valid_pulses() and @has_valid_routes()
 }
 
 pub spec fn Plan.has_valid_dates(self) -> Bool {
-  (every tip in @tips { tip.date.is_finite() }) and every periods in @periods {
-    every period in periods { period.start < period.end }
+  (every tip in @tips {
+    tip.date.is_finite() and @exists_on(tip.population, tip.date)
+  })
+    and every periods in @periods {
+      every period in periods { period.start < period.end }
+    }
+}
+
+pub spec fn Plan.has_valid_foundings(self) -> Bool {
+  @foundings.size == @routes.size and every planned in @foundings {
+    if planned is some(founding) {
+      founding.date.is_finite() and every source in founding.sources {
+        source.population < @routes.size and @first_date(source.population) < founding.date
+      }
+    }
   }
+}
+
+pub spec fn Plan.has_valid_pulses(self) -> Bool {
+  every pulse in @pulses {
+    pulse.date.is_finite()
+      and @exists_on(pulse.from, pulse.date)
+      and @exists_on(pulse.to, pulse.date)
+  }
+}
+
+pub spec fn Plan.has_valid_routes(self) -> Bool {
+  every to, routes in @routes {
+    every route in routes {
+      route.from != to
+        and route.start < route.end
+        and @exists_on(route.from, route.start)
+        and @exists_on(to, route.start)
+    }
+  }
+}
+
+pub spec fn Plan.has_id(self, id: RouteId) -> Bool {
+  id.to < @routes.size and id.slot < @routes[id.to].size
 }

@@ -48,7 +48,7 @@ pub spec fn World.leads_to(self, a: Int, b: Int) -> Bool {
 pub spec fn World.is_closed(self, group: [Bool]) -> Bool {
   group.size == @populations.size and every to in 0..group.size {
     every from in 0..group.size {
-      if group[to] and @has_migration(from, to) { group[from] }
+      if group[to] and @has_migration(from, to, -F64.infinity()) { group[from] }
     }
   }
 }
@@ -57,11 +57,11 @@ pub spec fn World.is_closed(self, group: [Bool]) -> Bool {
 spec fn World.has_links(self, links: [List<Size>]) -> Bool {
   links.size == @populations.size
     and (every to, sources in links {
-      every from in sources { @has_migration(from, to) }
+      every from in sources { @has_migration(from, to, -F64.infinity()) }
     })
     and every to in 0..links.size {
       every from in 0..links.size {
-        if from != to and @has_migration(from, to) { links[to].has(from) }
+        if from != to and @has_migration(from, to, -F64.infinity()) { links[to].has(from) }
       }
     }
 }

@@ -6,9 +6,7 @@ pub spec fn World.is_valid_with(self, samples: [Sample]) -> Bool {
   0.0 < @generation < F64.infinity()
     and (every population in @populations { population.is_valid() })
     and @has_different_names()
-    and (every population in @populations {
-      if population.founding is some(founding) { founding.is_valid_in(self) }
-    })
+    and (every population in @populations { population.has_valid_founding_in(self) })
     and (every migration in @migrations { migration.is_valid_in(self) })
     and (every pulse in @pulses { pulse.is_valid_in(self) })
     and samples.size >= 1
@@ -40,13 +38,11 @@ pub spec fn World.bears_out(self, error: GrowError, samples: [Sample]) -> Bool {
         and population.founding is some(founding)
         and not founding.date.is_finite()
     }
-    :bad_share_total(name)
-      | :unknown_source(name, _)
-      | :bad_source_share(name, _)
-      | :late_source(name, _) => any population in @populations {
-        population.name == name
-          and population.founding is some(founding)
-          and founding.bears_out(error, self)
+    :bad_share_total(_)
+      | :unknown_source(_, _)
+      | :bad_source_share(_, _)
+      | :late_source(_, _) => any population in @populations {
+        population.has_faulty_founding(error, self)
       }
     :bad_migration_rate(from, to) => any migration in @migrations {
       migration.from == from and migration.to == to and not 0.0 <= migration.rate < F64.infinity()
@@ -75,16 +71,25 @@ pub spec fn World.bears_out(self, error: GrowError, samples: [Sample]) -> Bool {
   }
 }
 
-pub spec fn Founding.bears_out(self, error: GrowError, world: World) -> Bool {
+// Whether the error names a fault that the world has, whatever the samples are.
+spec fn World.bears_out_alone(self, error: GrowError) -> Bool {
+  error is not :no_samples and @bears_out(error, [])
+}
+
+// Whether the error names this population, and a fault that its sources have.
+pub spec fn Population.has_faulty_founding(self, error: GrowError, world: World) -> Bool {
+  founding = @founding else return false
   match error {
-    :bad_share_total(_) => not @adds_up()
-    :unknown_source(_, name) => not world.has_population(name)
-      and any source in @sources { source.population == name }
-    :bad_source_share(_, name) => any source in @sources {
-      source.population == name and not 0.0 <= source.share <= 1.0
+    :bad_share_total(name) => name == @name and not founding.adds_up()
+    :unknown_source(name, from) => name == @name
+      and not world.has_population(from)
+      and any source in founding.sources { source.population == from }
+    :bad_source_share(name, from) => name == @name and any source in founding.sources {
+      source.population == from and not 0.0 <= source.share <= 1.0
     }
-    :late_source(_, name) => world.founds_on_or_after(name, @date)
-      and any source in @sources { source.population == name }
+    :late_source(name, from) => name == @name
+      and world.founds_on_or_after(from, founding.date)
+      and any source in founding.sources { source.population == from }
     else => false
   }
 }
@@ -110,7 +115,7 @@ pub spec fn Population.has_bad_dates_at(self, index: Int) -> Bool {
 
 pub spec fn Population.is_valid(self) -> Bool {
   0.0 < @size < F64.infinity()
-    and (if @founding is some(founding) { founding.date.is_finite() })
+    and @has_finite_founding()
     and (every resize in @resizes {
       is_valid_resize(resize) and not @is_founded_after(resize.since else resize.date)
     })
@@ -123,6 +128,18 @@ pub spec fn Population.is_valid(self) -> Bool {
 pub spec fn is_valid_resize(resize: Resize) -> Bool {
   start = resize.since else resize.date
   0.0 < resize.size < F64.infinity() and start <= resize.date and (resize.date - start).is_finite()
+}
+
+pub spec fn World.has_finite_foundings(self) -> Bool {
+  every population in @populations { population.has_finite_founding() }
+}
+
+pub spec fn Population.has_finite_founding(self) -> Bool {
+  if @founding is some(founding) { founding.date.is_finite() }
+}
+
+pub spec fn Population.has_valid_founding_in(self, world: World) -> Bool {
+  if @founding is some(founding) { founding.is_valid_in(world) }
 }
 
 pub spec fn Founding.is_valid_in(self, world: World) -> Bool {

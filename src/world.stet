@@ -1,13 +1,13 @@
 // What the caller describes, and the checks on it. Dates count forward in any one unit, such as
 // years, and every rate is per that unit.
 
-part errors, plan, stranding, validity
+part errors, moves, plan, stranding, validity
 
 import ./appointments { schedule }
 import ./meeting
 import ./reach
 import ./sizes { Period, Resize }
-import ./tree { Node, Tip }
+import ./tree { Move, Node, Tip }
 
 pub data World {
   populations: List<Population>,
@@ -44,24 +44,14 @@ pub data Pulse { from: Text, to: Text, date: F64, share: F64 }
 pub data Sample { name: Text, date: F64, population: Text }
 
 pub fn make_plan(world: World, samples: [Sample]) -> Plan {
-  claim if succeeds { result.is_for(world, samples) and result.has_valid_dates() }
+  claim if succeeds { result.is_for(world, samples) and result.is_valid() }
   claim succeeds == (world.is_valid_with(samples) and not world.can_strand(samples))
   claim (fails :never_meet(_, _)) == (world.is_valid_with(samples) and world.can_strand(samples))
   claim if fails :never_meet(a, b) { world.can_strand_in_named(samples, a, b) }
   claim if fails error { world.bears_out(error, samples) }
   claim terminates
 
-  if samples.is_empty() { fail GrowError.no_samples }
-  if not is_positive(world.generation) { fail GrowError.bad_generation }
-  for population in world.populations { population.check() }
-
-  numbers = world.population_numbers()
-  foundings = world.planned_foundings(numbers)
-  routes = world.routes(numbers)
-  pulses = world.planned_pulses(numbers)
-  tips = world.tips(samples, numbers)
-  periods = world.populations.map(population => sizes.periods(population.size, population.resizes))
-  plan = Plan { tips, routes, periods, foundings, pulses, generation: world.generation }
+  plan = world.checked_plan(samples)
   if plan.find_separated() is some((a, b)) {
     fail GrowError.never_meet(world.populations[min(a, b)].name, world.populations[max(a, b)].name)
   }
@@ -69,7 +59,34 @@ pub fn make_plan(world: World, samples: [Sample]) -> Plan {
   plan
 }
 
+fn World.checked_plan(self, samples: [Sample]) -> Plan {
+  claim succeeds == @is_valid_with(samples)
+  claim if succeeds { result.is_for(self, samples) and result.is_valid() }
+  claim if fails error { @bears_out(error, samples) }
+  claim never fails :never_meet(_, _)
+
+  if samples.is_empty() { fail GrowError.no_samples }
+  if not is_positive(@generation) { fail GrowError.bad_generation }
+  for population in @populations { population.check() }
+
+  numbers = @population_numbers()
+  foundings = @planned_foundings(numbers)
+  routes = @routes(numbers)
+  pulses = @planned_pulses(numbers)
+  tips = @tips(samples, numbers)
+  periods = @populations.map(population => sizes.periods(population.size, population.resizes))
+  plan = Plan { tips, routes, periods, foundings, pulses, generation: @generation }
+  proof valid_world_gives_valid_plan(self, samples, plan)
+  plan
+}
+
 fn World.planned_foundings(self, numbers: Map<Text, Size>) -> List<PlannedFounding?> {
+  proved require @has_numbers(numbers) and @has_finite_foundings()
+
+  claim succeeds == every population in @populations { population.has_valid_founding_in(self) }
+  claim if fails error { @bears_out_alone(error) }
+  claim if succeeds { @has_foundings(result) }
+
   var planned = List<PlannedFounding?>()
   for population in @populations { planned.push(@planned_founding(population, numbers)) }
   planned
@@ -80,10 +97,23 @@ fn World.planned_founding(
   population: Population,
   numbers: Map<Text, Size>,
 ) -> PlannedFounding? {
+  proved require @has_numbers(numbers) and population.has_finite_founding()
+
+  claim succeeds == population.has_valid_founding_in(self)
+  claim if fails error { population.has_faulty_founding(error, self) }
+  claim if succeeds { @is_founded_as(population, result) }
+
   founding = try population.founding
   name = population.name
   var sources = List<PlannedSource>()
-  for source in founding.sources {
+  for at, source in founding.sources {
+    invariant every kept in sources { @draws_on(founding, kept.population) }
+    invariant every done in founding.sources[..at] {
+      if done.share > 0.0 {
+        any kept in sources { numbers.get(done.population) == kept.population }
+      }
+    }
+
     from =
       numbers.get(source.population) else fail GrowError.unknown_source(name, source.population)
     if not is_share(source.share) { fail GrowError.bad_source_share(name, source.population) }
@@ -105,10 +135,10 @@ internal fn Founding.total_share(self) -> F64 { @sources.sum(source => source.sh
 fn Population.first_date(self) -> F64 { @founding?.date else -F64.infinity() }
 
 fn World.routes(self, numbers: Map<Text, Size>) -> List<List<Route>> {
-  proved require @has_numbers(numbers)
+  proved require @has_numbers(numbers) and @has_finite_foundings()
 
   claim succeeds == every migration in @migrations { migration.is_valid_in(self) }
-  claim never fails :never_meet(_, _)
+  claim if fails error { @bears_out_alone(error) }
   claim if succeeds { @has_routes(result) and @is_covered_by(result) }
 
   var routes = List.filled(@populations.size, List<Route>())
@@ -130,6 +160,12 @@ fn World.routes(self, numbers: Map<Text, Size>) -> List<List<Route>> {
 }
 
 fn World.planned_pulses(self, numbers: Map<Text, Size>) -> List<PlannedPulse> {
+  proved require @has_numbers(numbers)
+
+  claim succeeds == every pulse in @pulses { pulse.is_valid_in(self) }
+  claim if fails error { @bears_out_alone(error) }
+  claim if succeeds { @has_pulses(result) }
+
   var planned = List<PlannedPulse>()
   for index, pulse in @pulses {
     from = numbers.get(pulse.from) else fail GrowError.unknown_pulse_population(index, pulse.from)
@@ -152,6 +188,7 @@ fn World.tips(self, samples: [Sample], numbers: Map<Text, Size>) -> List<Tip> {
 
   claim succeeds == every sample in samples { sample.is_valid_in(self) }
   claim never fails :never_meet(_, _)
+  claim if fails error { @bears_out(error, samples) }
   claim if succeeds {
     result.size == samples.size and every i, tip in result {
       tip.date.is_finite() and @places(samples[i], tip.date, tip.population)
@@ -235,35 +272,69 @@ pub spec fn World.places(self, sample: Sample, date: F64, population: Int) -> Bo
   date == sample.date and @is_named(population, sample.population)
 }
 
-// Whether the caller gave a migration between these populations, in this direction.
-pub spec fn World.has_migration(self, from: Int, to: Int) -> Bool {
-  any migration in @migrations {
-    migration.rate > 0.0 and @is_named(from, migration.from) and @is_named(to, migration.to)
-  }
+// Whether this is the route that a migration makes, cut to the time when both populations exist.
+internal spec fn World.makes_route(self, migration: Migration, to: Int, route: Route) -> Bool {
+  @joins(migration, route.from, to)
+    and route.start == max(
+      migration.start else -F64.infinity(),
+      max(@populations[route.from].first_date(), @populations[to].first_date()),
+    )
+    and route.end == (migration.end else F64.infinity())
+    and route.start < route.end
+    and migration.has_finite_dates()
 }
 
 internal spec fn World.has_routes(self, routes: [List<Route>]) -> Bool {
   every to, sources in routes {
-    every route in sources { @has_migration(route.from, to) }
+    every route in sources {
+      any migration in @migrations { @makes_route(migration, to, route) }
+    }
   }
 }
 
 // Whether no migration that moves anybody is missing from the routes.
-spec fn World.is_covered_by(self, routes: [List<Route>]) -> Bool {
+internal spec fn World.is_covered_by(self, routes: [List<Route>]) -> Bool {
   routes.size == @populations.size
     and every migration in @migrations { @is_routed(migration, routes) }
 }
 
-spec fn World.is_routed(self, migration: Migration, routes: [List<Route>]) -> Bool {
+internal spec fn World.is_routed(self, migration: Migration, routes: [List<Route>]) -> Bool {
   every to in 0..routes.size {
     every from in 0..routes.size {
-      if migration.rate > 0.0
-          and from != to
-          and @is_named(from, migration.from)
-          and @is_named(to, migration.to) {
-        any route in routes[to] { route.from == from }
+      if @ever_runs(migration, from, to) {
+        any route in routes[to] { route.from == from and @makes_route(migration, to, route) }
       }
     }
+  }
+}
+
+internal spec fn World.has_foundings(self, planned: [PlannedFounding?]) -> Bool {
+  planned.size == @populations.size
+    and every i, population in @populations { @is_founded_as(population, planned[i]) }
+}
+
+internal spec fn World.is_founded_as(
+  self,
+  population: Population,
+  planned: PlannedFounding?,
+) -> Bool {
+  given = population.founding else return planned is none
+  founding = planned else return false
+  founding.date == given.date
+    and (every source in founding.sources { @draws_on(given, source.population) })
+    and every from in 0..@populations.size {
+      if @draws_on(given, from) {
+        any source in founding.sources { source.population == from }
+      }
+    }
+}
+
+internal spec fn World.has_pulses(self, planned: [PlannedPulse]) -> Bool {
+  planned.size == @pulses.size and every i, pulse in @pulses {
+    @is_named(planned[i].from, pulse.from)
+      and @is_named(planned[i].to, pulse.to)
+      and planned[i].date == pulse.date
+      and planned[i].share == pulse.share
   }
 }
 
@@ -277,4 +348,18 @@ pub spec fn Plan.is_for(self, world: World, samples: [Sample]) -> Bool {
   @tips.size == samples.size
     and (every i, tip in @tips { world.places(samples[i], tip.date, tip.population) })
     and world.has_routes(@routes)
+    and world.is_covered_by(@routes)
+    and world.has_foundings(@foundings)
+    and world.has_pulses(@pulses)
+}
+
+proof fn valid_world_gives_valid_plan(world: World, samples: [Sample], plan: Plan) {
+  require world.is_valid_with(samples), plan.is_for(world, samples)
+
+  claim every tip in plan.tips { plan.exists_on(tip.population, tip.date) }
+  claim plan.has_valid_foundings()
+  claim plan.has_valid_pulses()
+  claim plan.has_valid_routes()
+
+  prove every p, population in world.populations { plan.first_date(p) == population.first_date() }
 }
