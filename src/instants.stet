@@ -39,3 +39,12 @@ pub spec fn Step.turn(self) -> Int {
     :founding(position) | :sample(position) => -position
   }
 }
+
+// Where a lineage is at some instants, latest first.
+pub spec data Trail { stops: List<Stop> }
+
+pub spec data Stop { population: Int, at: Instant }
+
+pub spec fn Trail.ends_in(self, population: Int, at: Instant) -> Bool {
+  @stops.size >= 1 and identical(@stops[@stops.size - 1], Stop { population, at })
+}

@@ -23,7 +23,10 @@ pub fn find_separated(links: [List<Size>], first: [Size], others: [Size]) -> (Si
   claim if result is none {
     every a in 0..links.size {
       every b in 0..links.size {
-        if is_reached(links, first, a) and is_reached(links, others, b) { can_meet(links, a, b) }
+        if (is_reached(links, first, a) or is_reached(links, others, a))
+            and (is_reached(links, first, b) or is_reached(links, others, b)) {
+          can_meet(links, a, b)
+        }
       }
     }
   }
@@ -44,6 +47,12 @@ pub fn find_separated(links: [List<Size>], first: [Size], others: [Size]) -> (Si
 
   // The stray has to be another lineage than the one that gets to the hub.
   candidates = if first.any(start => leads_to_hub[start]) { others + visited } else { copy first }
+  prove if candidates.all(population => leads_to_hub[population]) {
+    every p: Size {
+      if is_reached(links, first, p) or is_reached(links, others, p) { leads_to(links, p, hub) }
+    }
+  }
+
   stray = try candidates.first_where(population => not leads_to_hub[population])
   onward = reached_from(links, [stray])
   far_end = find_dead_end(back_links, onward)

@@ -40,7 +40,7 @@ pub spec fn World.runs_just_before(
     and @exists_before(from, date)
     and @exists_before(to, date)
     and (if migration.start is some(start) { start < date })
-    and if migration.end is some(end) { date <= end }
+    and date <= (migration.end else F64.infinity())
 }
 
 pub spec fn World.ever_runs(self, migration: Migration, from: Int, to: Int) -> Bool {

@@ -19,6 +19,9 @@ pub data PlannedSource { population: Size, share: F64 }
 
 pub data PlannedPulse { from: Size, to: Size, date: F64, share: F64 }
 
+// The samples with the numbers `first..end`.
+pub data Among { first: Size, end: Size }
+
 // The checked input, with a number in place of each population's name.
 pub data Plan {
   tips: List<Tip>,
@@ -39,6 +42,15 @@ pub fn Plan.sources(self, population: Size) -> [PlannedSource] {
 fn Plan.find_separated(self) -> (Size, Size)? {
   proved require @is_valid()
 
+  claim if result is none { not @can_strand() }
+  claim if result is some((a, b)) {
+    a < @routes.size and b < @routes.size and (@can_strand_in(a, b) or @can_strand_in(b, a))
+  }
+
+  claim if result is some((a, b)) {
+    meeting.is_dead_end(@links(), a) and meeting.is_dead_end(@links(), b)
+  }
+
   // A lone sample has nobody to meet.
   if @tips.size < 2 { return none }
   (first, others) = @starts()
@@ -49,13 +61,30 @@ fn Plan.find_separated(self) -> (Size, Size)? {
 fn Plan.starts(self) -> (List<Size>, List<Size>) {
   proved require @is_valid()
 
-  if not @is_dated() {
-    return ([@tips[0].population], @tips[1..].map(tip => tip.population))
-  }
+  claim @has_starts(Among { first: 0, end: 1 }, result.0)
+  claim @has_starts(Among { first: 1, end: @tips.size }, result.1)
 
+  (first, others) = (Among { first: 0, end: 1 }, Among { first: 1, end: @tips.size })
+  if not @is_dated() { return (@sampled(first), @sampled(others)) }
+
+  proof links_lead_on(self, first)
+  proof links_lead_on(self, others)
   appointments = schedule(self)
-  first = reach.distant_places(self, appointments, 0, 1)
-  (first, reach.distant_places(self, appointments, 1, @tips.size))
+  (
+    reach.distant_places(self, appointments, first),
+    reach.distant_places(self, appointments, others),
+  )
+}
+
+fn Plan.sampled(self, among: Among) -> List<Size> {
+  proved require @is_valid() and not @is_dated()
+
+  claim @has_starts(among, result)
+
+  populations = @tips[among.first..among.end].map(tip => tip.population)
+  prove every i in among.first..among.end { populations[i - among.first] == @tips[i].population }
+  proof undated_lineages_start_at_samples(self, among, populations)
+  populations
 }
 
 // Whether the ways between populations may change over time.
@@ -66,11 +95,17 @@ fn Plan.is_dated(self) -> Bool {
 }
 
 // The sources of the routes that run in the distant past, before every date.
-fn Plan.links(self) -> List<List<Size>> {
-  @routes.map(routes => routes.filter_map(route => if route.start.is_finite() {
-    none
-  } else {
-    route.from
+pub fn Plan.links(self) -> List<List<Size>> {
+  claim result.size == @routes.size
+  claim every to, sources in result {
+    every from: Size { sources.has(from) == @has_route(from, to, -F64.infinity()) }
+  }
+
+  claim if @is_valid() { meeting.is_graph(result) }
+  claim never panics
+
+  @routes.map(routes => routes.filter_map(route => {
+    if route.runs_just_before(-F64.infinity()) { route.from } else { none }
   }))
 }
 

@@ -1,9 +1,10 @@
 // What the caller describes, and the checks on it. Dates count forward in any one unit, such as
 // years, and every rate is per that unit.
 
-part errors, moves, plan, stranding, validity
+part errors, moves, plan, stranding, trails, validity
 
 import ./appointments { schedule }
+import ./instants { Instant, Stop, Trail, distant_past }
 import ./meeting
 import ./reach
 import ./sizes { Period, Resize }
@@ -52,6 +53,7 @@ pub fn make_plan(world: World, samples: [Sample]) -> Plan {
   claim terminates
 
   plan = world.checked_plan(samples)
+  proof search_judges_world(world, samples, plan)
   if plan.find_separated() is some((a, b)) {
     fail GrowError.never_meet(world.populations[min(a, b)].name, world.populations[max(a, b)].name)
   }
