@@ -22,12 +22,8 @@ pub fn schedule(plan: Plan) -> List<Appointment> {
   claim is_schedule(result, plan)
 
   var appointments = list_all(plan)
-  spec listed = appointments
   appointments.sort_by(appointment => -appointment.date)
   prove every appointment in appointments { appointment.is_from(plan) }
-  prove every appointment in listed {
-    any other in appointments { identical(other, appointment) }
-  }
 
   prove is_latest_first(appointments)
   appointments

@@ -1,6 +1,8 @@
 // Traces the samples' lineages back in time until one is left: the structured coalescent. Each
 // merge and move is drawn directly, so the generations in between cost nothing.
 
+part proofs/growth
+
 import random { Rng }
 import ./appointments { Appointment, is_schedule, schedule }
 import ./sizes { Period }
@@ -26,7 +28,6 @@ pub fn grow(plan: Plan, edit rng: Rng, max_moves: Size?) -> Tree {
   for at, appointment in appointments {
     invariant at == appointments.size or appointments[at].date <= forest.now
     invariant forest.now == if at == 0 { F64.infinity() } else { appointments[at - 1].date }
-    invariant plan.is_followed_by(forest.nodes) and process.has_counted(forest)
     invariant forest.is_complete() or has_left_founded(forest, appointments[..at])
 
     proof lineages_can_go_on(forest, plan, appointments, at, appointment.date)
@@ -191,6 +192,8 @@ fn Process.move_from(
   claim plan.is_followed_by(forest.nodes) and forest.has_same_clock_and_samples(old forest)
 
   route = plan.routes[population][@route_rates[population].pick(rng.float())]
+
+  // Nothing proves that a weight of 0 is never picked, so the claims rest on this check.
   if not (route.start <= end and forest.now <= route.end) {
     panic("a closed route has a rate of 0")
   }
@@ -241,7 +244,6 @@ fn Process.trace_founding(
   sources = plan.sources(population)
   shares = Weights.of(sources.map(source => source.share))
   for slot in reverse 0..forest.lineages[population].size {
-    invariant plan.is_followed_by(forest.nodes)
     invariant forest.lineages.get(population) is some(present) and present.size == slot
 
     source = sources[shares.pick(rng.float())]
@@ -252,14 +254,7 @@ fn Process.trace_founding(
       cause: :founding,
     })
 
-    spec before = forest
     @trace_move(source.population, population, slot, :founding, edit forest)
-    proof allowed_move_follows_plan(plan, before, forest, Move {
-      date: forest.now,
-      from: source.population,
-      to: population,
-      cause: :founding,
-    })
   }
 }
 
@@ -298,83 +293,4 @@ fn Process.refresh(edit self, population: Size, forest: Forest) {
 // Whether each move so far has been counted once, and they're within the caller's limit.
 spec fn Process.has_counted(self, forest: Forest) -> Bool {
   @move_count == count_moves(forest.nodes) and if @max_moves is some(limit) { @move_count <= limit }
-}
-
-// Whether every lineage is in a population that exists as far back as this date.
-spec fn can_stay_until(date: F64, forest: Forest, plan: Plan) -> Bool {
-  every population: Size {
-    if forest.occupies(population) { plan.exists_on(population, date) }
-  }
-}
-
-// Whether no lineage is in a population whose founding is among these appointments.
-spec fn has_left_founded(forest: Forest, kept: [Appointment]) -> Bool {
-  every appointment in kept {
-    if appointment.event is :founding(population) { not forest.occupies(population) }
-  }
-}
-
-// Whether an appointment put lineages only where they can be, and emptied any population it founds.
-spec fn respects_foundings(
-  appointment: Appointment,
-  before: Forest,
-  after: Forest,
-  plan: Plan,
-) -> Bool {
-  (if appointment.event is :founding(founded) {
-    after.is_complete() or not after.occupies(founded)
-  })
-    and every p: Size {
-      if after.occupies(p) and not before.occupies(p) {
-        plan.first_date(p) < appointment.date
-          or (plan.first_date(p) == appointment.date
-            and appointment.event is :sample(_) | :pulse(_))
-      }
-    }
-}
-
-proof fn founded_stay_empty(after: Forest, plan: Plan, appointments: [Appointment], at: Int) {
-  require is_schedule(appointments, plan), 0 <= at < appointments.size
-
-  claim if at > 0
-      and appointments[at].date != appointments[at - 1].date
-      and can_stay_until(appointments[at].date, after, plan) {
-    has_left_founded(after, appointments[..at])
-  }
-}
-
-proof fn appointment_leaves_founded(
-  before: Forest,
-  after: Forest,
-  plan: Plan,
-  appointments: [Appointment],
-  at: Int,
-) {
-  require is_schedule(appointments, plan), 0 <= at < appointments.size
-  require respects_foundings(appointments[at], before, after, plan)
-
-  claim if has_left_founded(before, appointments[..at]) {
-    after.is_complete() or has_left_founded(after, appointments[..at + 1])
-  }
-}
-
-// No founding comes before the next appointment, so the lineages can be traced back that far.
-proof fn lineages_can_go_on(
-  forest: Forest,
-  plan: Plan,
-  appointments: [Appointment],
-  at: Int,
-  date: F64,
-) {
-  require plan.is_valid(), is_schedule(appointments, plan), 0 <= at <= appointments.size
-  require forest.lineages.size == plan.routes.size
-  require date == if at < appointments.size { appointments[at].date } else { -F64.infinity() }
-
-  claim if has_left_founded(forest, appointments[..at]) { can_stay_until(date, forest, plan) }
-}
-
-proof fn allowed_move_follows_plan(plan: Plan, before: Forest, after: Forest, move: Move) {
-  require plan.is_followed_by(before.nodes), plan.allows(move), after.has_only_added(move, before)
-
-  claim plan.is_followed_by(after.nodes)
 }

@@ -46,14 +46,9 @@ pub fn find_separated(links: [List<Size>], first: [Size], others: [Size]) -> (Si
   prove every p in 0..links.size { leads_to_hub[p] == leads_to(links, p, hub) }
 
   // The stray has to be another lineage than the one that gets to the hub.
-  candidates = if first.any(start => leads_to_hub[start]) { others + visited } else { copy first }
-  prove if candidates.all(population => leads_to_hub[population]) {
-    every p: Size {
-      if is_reached(links, first, p) or is_reached(links, others, p) { leads_to(links, p, hub) }
-    }
-  }
-
-  stray = try candidates.first_where(population => not leads_to_hub[population])
+  preferred = if first.any(start => leads_to_hub[start]) { others } else { first }
+  stray = try (preferred.first_where(start => not leads_to_hub[start])
+    else visited.first_where(population => not leads_to_hub[population]))
   onward = reached_from(links, [stray])
   far_end = find_dead_end(back_links, onward)
   proof is_last_stop(links, back_links, [stray], onward, far_end)
@@ -236,7 +231,6 @@ proof fn is_last_stop(
   claim is_dead_end(links, found)
 
   reversal_keeps_paths(links, back_links)
-  paths_join(links)
 }
 
 proof fn reversal_keeps_paths(links: [List<Size>], back_links: [List<Size>]) {

@@ -82,7 +82,6 @@ fn Plan.sampled(self, among: Among) -> List<Size> {
   claim @has_starts(among, result)
 
   populations = @tips[among.first..among.end].map(tip => tip.population)
-  prove every i in among.first..among.end { populations[i - among.first] == @tips[i].population }
   proof undated_lineages_start_at_samples(self, among, populations)
   populations
 }

@@ -19,6 +19,7 @@ pub fn distant_places(plan: Plan, appointments: [Appointment], among: Among) -> 
   spec var now = start_of_next(appointments, 0)
   proof search_begins(plan, appointments, among)
   for at, appointment in appointments {
+    // The search knows exactly where lineages can be, at the instant that it has come back to.
     invariant is_exact(reach.can_hold, plan, among, now) and is_between(now, appointments, at)
     invariant reach.is_for(plan) and reach.is_ready(plan, appointments, at)
 
@@ -57,8 +58,6 @@ fn Reach.new(plan: Plan) -> Reach {
 
   var untried = List<RouteId>()
   for to, routes in plan.routes {
-    invariant every id: RouteId { untried.has(id) == (plan.has_id(id) and id.to < to) }
-
     for slot in 0..routes.size {
       invariant every id: RouteId {
         untried.has(id) == (plan.has_id(id) and (id.to < to or (id.to == to and id.slot < slot)))
@@ -137,11 +136,8 @@ fn Reach.follow_founding(edit self, population: Size, plan: Plan) {
 
   if not @can_hold[population] { return }
   sources = plan.sources(population)
-  for at, source in sources {
+  for source in sources {
     invariant @keeps_routes_of(old self)
-    invariant every p, could_hold in old @can_hold {
-      @can_hold[p] == (could_hold or any done in sources[..at] { done.population == p })
-    }
 
     @set(source.population, true)
   }
@@ -160,7 +156,6 @@ fn Reach.migrate(edit self, date: F64, plan: Plan) {
 
   while @untried.pop() is some(id) {
     decreases (@can_hold.count(can_hold => not can_hold), @untried.size)
-    invariant @is_for(plan) and is_spread(old @can_hold, @can_hold, plan, date)
     invariant every other: RouteId {
       if (old self).tracks(other, plan) and runs(other, plan, date) { @tracks(other, plan) }
     }
@@ -168,7 +163,6 @@ fn Reach.migrate(edit self, date: F64, plan: Plan) {
     route = plan.route(id)
     if not route.runs_just_before(date) { continue }
     if @can_hold[id.to] {
-      prove plan.has_route(route.from, id.to, date)
       @set(route.from, true)
       @waiting[route.from].push(id)
     } else {

@@ -179,14 +179,6 @@ proof fn plan_moves_as_world(world: World, samples: [Sample], plan: Plan) {
   } by {
     routes_run_as_migrations(world, plan, from, to, date)
   }
-
-  prove every from in 0..plan.routes.size {
-    every to in 0..plan.routes.size {
-      every date: F64 {
-        plan.has_source(from, to, date) == world.has_source(from, to, date)
-      }
-    }
-  }
 }
 
 proof fn routes_run_as_migrations(world: World, plan: Plan, from: Int, to: Int, date: F64) {
@@ -196,15 +188,6 @@ proof fn routes_run_as_migrations(world: World, plan: Plan, from: Int, to: Int, 
 
   claim if plan.has_route(from, to, date) { world.has_migration(from, to, date) }
   claim if world.has_migration(from, to, date) { plan.has_route(from, to, date) }
-
-  prove every migration in world.migrations {
-    if world.runs_just_before(migration, from, to, date) { plan.has_route(from, to, date) }
-  } by {
-    prove world.ever_runs(migration, from, to)
-    prove any route in plan.routes[to] {
-      route.from == from and world.makes_route(migration, to, route)
-    }
-  }
 }
 
 proof fn plan_reaches_as_world(world: World, samples: [Sample], plan: Plan, among: Among) {

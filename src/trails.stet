@@ -142,8 +142,6 @@ pub proof fn emptied_is_not_reached(plan: Plan, among: Among, population: Int, a
   claim if plan.empties(population, at) { not plan.reaches(among, population, at) }
 
   if not plan.empties(population, at) { return }
-  prove every to in 0..plan.routes.size { not plan.can_move(population, to, at) }
-  unfold plan.reaches(among, population, at)
 }
 
 // No lineage is anywhere until its sample is taken.
@@ -264,16 +262,11 @@ proof fn undated_lineages_start_at_samples(plan: Plan, among: Among, starts: [Si
 
   claim plan.has_starts(among, starts)
 
-  prove every p in 0..plan.routes.size {
-    every at: Instant { not plan.empties(p, at) }
-  }
-
   prove every i in among.first..among.end {
     plan.reaches(among, plan.tips[i].population, distant_past())
   } by {
     taken = Instant { date: plan.tips[i].date, step: :sample(i) }
     sample_is_reached(plan, among, plan.tips[i].population, taken)
-    prove plan.can_hop(plan.tips[i].population, taken, plan.tips[i].population, distant_past())
     hop_is_reached(plan, among, taken, distant_past())
   }
 
@@ -295,19 +288,10 @@ proof fn undated_lineages_start_at_samples(plan: Plan, among: Among, starts: [Si
 
   nothing_is_reached_yet(plan, among, future)
   sealed_group_holds_all(plan, among, group, future, distant_past())
-  prove every p in 0..group.size {
-    if plan.reaches(among, p, distant_past()) { meeting.is_reached(plan.links(), starts, p) }
-  } by {
-    prove group[p]
-  }
 
   prove every start in starts {
     if start < group.size { plan.reaches(among, start, distant_past()) }
   } by {
     prove starts.has(start)
-  }
-
-  prove every p in 0..group.size {
-    if meeting.is_reached(plan.links(), starts, p) { plan.reaches(among, p, distant_past()) }
   }
 }

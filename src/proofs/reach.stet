@@ -172,10 +172,6 @@ proof fn routes_are_followed(
   claim after.is_ready(plan, appointments, at + 1)
 
   date = appointments[at].date
-  prove every i, appointment in appointments { (appointment.date < date) == (i > at) }
-  prove every id: RouteId {
-    if runs(id, plan, date) { after.tracks(id, plan) }
-  }
 
   prove every to, routes in plan.routes {
     every slot, route in routes {
@@ -214,8 +210,6 @@ proof fn event_has_appointment(plan: Plan, appointments: [Appointment], at: Inst
       appointment.date == at.date and appointment.event.step() == at.step
     }
   }
-
-  prove if is_eventful(plan, at) { has_step(appointments, at.step) }
 }
 
 proof fn appointment_is_kept(
@@ -264,64 +258,14 @@ proof fn step_is_exact(
   claim is_exact(after, plan, among, next)
 
   prove every p in 0..before.size {
-    every between: Instant {
-      if next.is_before(between) and between.is_before(now) { not plan.empties(p, between) }
-    }
-  }
-
-  prove every p in 0..before.size {
     if after[p] { plan.reaches(among, p, next) }
   } by {
     world.sample_is_reached(plan, among, p, next)
-    prove plan.is_sampled(among, p, next)
-      or any to in 0..before.size { before[to] and plan.can_hop(to, now, p, next) }
     world.hop_is_reached(plan, among, now, next)
   }
 
   either = range_list(0, before.size).map(p => before[p] or after[p])
-  step_is_sealed(plan, among, now, next, before, after, either)
   world.sealed_group_holds_all(plan, among, either, now, next)
-  prove every p in 0..before.size {
-    if plan.reaches(among, p, next) { after[p] }
-  } by {
-    prove either[p]
-    world.emptied_is_not_reached(plan, among, p, next)
-  }
-}
-
-proof fn step_is_sealed(
-  plan: Plan,
-  among: Among,
-  now: Instant,
-  next: Instant,
-  before: [Bool],
-  after: [Bool],
-  either: [Bool],
-) {
-  require next.date == now.date, next.step is not :migration
-  require every between: Instant {
-    if next.is_before(between) and between.is_before(now) { not is_eventful(plan, between) }
-  }
-
-  require before.size == plan.routes.size, follows_step(before, after, plan, among, next)
-  require either.size == before.size,
-    every p in 0..before.size { either[p] == (before[p] or after[p]) }
-
-  claim plan.is_sealed(among, either, now, next)
-
-  prove every p in 0..before.size {
-    every to in 0..before.size {
-      if either[to] and plan.can_move(p, to, next) { before[to] and after[p] }
-    }
-  }
-
-  prove every at: Instant {
-    if next.is_no_later_than(at) and at.is_before(now) {
-      at.step is not :migration
-        and at.date == next.date
-        and (at.step == next.step or not is_eventful(plan, at))
-    }
-  }
 }
 
 proof fn time_passes(
@@ -396,32 +340,16 @@ proof fn migration_is_exact(
   // Lineages can get to all of `after` just before the date, and then stay.
   just_before = Instant { date, step: :migration }
   group = range_list(0, before.size).map(p => plan.reaches(among, p, just_before))
-  prove every p in 0..before.size {
-    every between: Instant {
-      if next.is_no_later_than(between) and between.is_before(now) { not plan.empties(p, between) }
-    }
-  }
 
-  prove is_within(before, group) by {
-    prove every p in 0..before.size { plan.can_hop(p, now, p, just_before) }
-    world.hop_is_reached(plan, among, now, just_before)
-  }
+  prove is_within(before, group) by { world.hop_is_reached(plan, among, now, just_before) }
 
   prove is_closed(group, plan, date) by {
-    prove every to in 0..before.size {
-      every from in 0..before.size {
-        if plan.has_route(from, to, date) { plan.can_hop(to, just_before, from, just_before) }
-      }
-    }
-
     world.hop_is_reached(plan, among, just_before, just_before)
   }
 
-  prove is_within(after, group)
   prove every p in 0..before.size {
     if after[p] { plan.reaches(among, p, next) }
   } by {
-    prove group[p] and plan.can_hop(p, just_before, p, next)
     world.hop_is_reached(plan, among, just_before, next)
   }
 
