@@ -1,6 +1,6 @@
 // What happens depends on how long things last, and not on where the calendar begins.
 
-import lineage { Resize, Tree }
+import lineage { Founding, Pulse, Resize, Source, Tree }
 import random
 import ./helpers { grow_from, islands, samples_of, village }
 
@@ -34,6 +34,25 @@ test "the same merges and moves happen in any calendar" (dates: Dates, seed: Int
   for i, node in dates.grow(origin, seed).nodes {
     expect node.parent == tree.nodes[i].parent and node.moves.size == tree.nodes[i].moves.size
     expect (node.date - origin - tree.nodes[i].date).abs() <= tick / 2.0
+  }
+}
+
+// "b" is founded, trades with "a" for a while, and sends it a pulse.
+fn grow_colony(origin: F64, seed: Int) -> Tree {
+  var world = islands(500.0, 0.002)
+  sources: List<Source> = [Source { population: "a", share: 1.0 }]
+  world.populations[1].founding = Founding { date: date_of(-3, origin), sources }
+  world.migrations[0].end = date_of(-2, origin)
+  world.migrations[1].start = date_of(-1, origin)
+  world.pulses = [Pulse { from: "b", to: "a", date: date_of(-2, origin), share: 0.4 }]
+  grow_from(seed, world, samples_of(4, "a", origin) + samples_of(4, "b", origin))
+}
+
+test "a dated world has the same merges and moves in any calendar" (seed: Int) {
+  tree = grow_colony(0.0, seed)
+  for i, node in grow_colony(each_origin(), seed).nodes {
+    expect node.parent == tree.nodes[i].parent
+    expect node.moves.map(move => move.cause) == tree.nodes[i].moves.map(move => move.cause)
   }
 }
 

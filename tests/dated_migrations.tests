@@ -40,6 +40,12 @@ test "a migration that starts as it ends does nothing" (seed: Int) {
   expect grow_from(seed, world, samples) == grow_from(seed, pair_with([]), samples)
 }
 
+test "migration can be endlessly fast on dates when no lineage is there" (seed: Int) {
+  world =
+    pair_with(List.filled(2, contact(2000.0, 3000.0, F64.max_value())) + [contact(none, none)])
+  expect grow_from(seed, world, one_each) succeeds
+}
+
 test "a migration can only strand samples that are taken after it starts" {
   world = pair_with([contact(500.0, 1000.0)])
   expect grow_from(1, world, samples_of(2, "B", 500.0)) succeeds

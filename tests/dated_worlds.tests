@@ -187,3 +187,37 @@ test "a dated world is refused if it could strand lineages, and otherwise gives 
 
   expect 2000 < refusals < 8000
 }
+
+test "a dated world with extreme numbers gives a true history or a fitting reason" {
+  dates: List<F64> = [-1e300, -1.0, 0.0, 5e-324, 1e18]
+  amounts: List<F64> = [5e-324, 1e-20, 0.5, 30.0, 1e20, 1.7e308]
+  var dice = Dice { rng: random.new(2), dates }, trees = 0
+  for seed in 0..5000 {
+    var world = dice.world()
+    for edit population in world.populations { population.size = dice.pick(amounts) }
+    for edit migration in world.migrations { migration.rate = dice.pick(amounts) }
+    samples = dice.samples(world)
+    pairs = strandings(world, samples, dates)
+    tree = grow_from(seed, world, samples, max_moves: 200) catch error {
+      expect match error {
+        :never_meet(a, b) => pairs.has((a, b))
+        :too_many_moves(_) => pairs.is_empty()
+        :out_of_range => pairs.is_empty() and can_overflow(world)
+        else => false
+      }
+
+      continue
+    }
+
+    expect pairs.is_empty()
+    expect_true_history(tree, world)
+    trees += 1
+  }
+
+  expect trees > 500
+}
+
+fn can_overflow(world: World) -> Bool {
+  amounts = world.populations.map(given => given.size) + world.migrations.map(given => given.rate)
+  amounts.any(amount => not 1e-20 <= amount <= 1e20)
+}
