@@ -191,6 +191,8 @@ fn Process.move_from(
   claim @has_counted(forest) and can_stay_until(end, forest, plan)
   claim plan.is_followed_by(forest.nodes) and forest.has_same_clock_and_samples(old forest)
 
+  // A move that's refused mustn't draw anything, since a caller may try again with the same Rng.
+  @check_move_limit()
   route = plan.routes[population][@route_rates[population].pick(rng.float())]
 
   // Nothing proves that a weight of 0 is never picked, so the claims rest on this check.
@@ -271,12 +273,16 @@ fn Process.trace_move(
   claim @has_counted(forest)
   claim forest.has_only_added(Move { date: forest.now, from, to, cause }, old forest)
 
-  if @move_count == @max_moves { fail GrowError.too_many_moves(@move_count) }
+  @check_move_limit()
   @move_count += 1
 
   forest.trace_move(from, to, slot, cause)
   @refresh(to, forest)
   @refresh(from, forest)
+}
+
+fn Process.check_move_limit(self) {
+  if @move_count == @max_moves { fail GrowError.too_many_moves(@move_count) }
 }
 
 // Works out a population's rates again, after its lineages or its period have changed.

@@ -1,6 +1,7 @@
 // People keep seeds, so a new version has to grow the same trees from them.
 
 import lineage { Migration, Population, Resize, World }
+import random
 import ./helpers { grow_from, root_date, samples_of }
 
 const world = World {
@@ -25,4 +26,11 @@ test "an undated world grows the trees that it did before worlds had dates" {
   expect trees.sum(tree => tree.nodes.sum(node => node.moves.size)) == 7504
   expect trees.sum(tree => tree.path_to(0).sum()) == 33_987
   expect trees.sum(tree => root_date(tree)) == -3987.6417485985958
+}
+
+test "a retry after too many moves grows the tree that it did before worlds had dates" {
+  var rng = random.new(1)
+  samples = samples_of(30, "a")
+  expect lineage.grow(world, samples, edit rng, max_moves: 5) fails :too_many_moves(5)
+  expect root_date(lineage.grow(world, samples, edit rng)) == -47.55400404061179
 }
