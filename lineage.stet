@@ -35,8 +35,9 @@ pub type EvolveError = history.EvolveError
 
 // Traces the samples' lineages back in time, and merges them until one ancestor remains.
 //
-// Time and memory follow the number of samples and of moves between populations. If lineages may
-// move very often before they meet, `max_moves` makes the call give up after that many.
+// Time and memory follow the size of the input and the number of moves between populations. If
+// lineages may move very often before they meet, `max_moves` makes the call give up after that
+// many, whatever caused them.
 pub fn grow(world: World, samples: [Sample], edit rng: Rng, max_moves: Size? = none) -> Tree
     fails GrowError uses nothing {
   // The leaves are the caller's samples, in order. Tree's own claims cover its shape.
