@@ -1,7 +1,10 @@
 # Notes
 
 ## Open questions about the spec
-None.
+- What is "the original" of a cut history, when the old root doesn't stay? The ticket asks for an ordinary
+  history, whose root has the original and no changes, and a lone survivor has to keep its sequence. So
+  it's taken to be the sequence of the new root, and the changes and moves above that root are dropped.
+  Rule 4 then holds from that sequence, which may differ from the one that was given to `evolve`.
 
 ## Rules that must always hold
 1. All my samples are in one tree, with the dates and populations that I gave them, and they descend
@@ -15,6 +18,9 @@ None.
 6. Merges, moves and changes are as frequent as my sizes, shares and rates say. Each lineage in a
    population is as likely to move or merge as any other.
 7. The same input and the same random numbers give the same history.
+8. Each sample that a cut keeps has the date, population and sequence that it had.
+9. Any two samples that a cut keeps merge on the same date, and in the same population, as they did.
+10. A cut that keeps every sample, in order, gives back just what I gave.
 
 ## Other rules
 - A single sample is its own root, in any valid world. With no samples, `grow` fails.
@@ -52,3 +58,10 @@ None.
 - Symbols are compared by `==`. So if `evolve_with`'s rule keeps a NaN, that's recorded as a change.
 - In Newick text, ancestors have no labels, and a name is quoted unless it has only ASCII letters,
   digits, dots and hyphens. Names that are empty, repeated or hold a line break are written as they are.
+- A cut leaves what it's given unchanged, and uses no random numbers. Its samples are numbered from 0 in
+  the order listed. An ancestor stays only if two kept lineages merge in it, and those that stay follow
+  the samples in their old order, with their sequences, and their children on the same sides.
+- A branch of a cut has all the moves and changes of the branches that were joined to make it, even those
+  that undo each other. Its changes name the new branch. Populations keep their numbers.
+- A cut refuses an empty list, a number that isn't a sample's (a negative one too) and a repeated number.
+  It reports the first fault in the list, and a repeat is met where the number comes for the second time.
