@@ -2,6 +2,7 @@
 //
 // `grow` makes a tree, and `evolve` passes a sequence down it. README.md has an example.
 // They say `uses nothing`, so neither a clock nor other random numbers can get into a history.
+// A Tree or a History can then be `cut` down to some of its samples.
 
 pub module
 
@@ -28,6 +29,7 @@ pub type Tree = trees.Tree
 pub type Node = trees.Node
 pub type Move = trees.Move
 pub type Cause = trees.Cause
+pub type CutError = trees.CutError
 
 pub type History<Symbol: Owned + Copy + Equal> = history.History<Symbol>
 pub type Change<Symbol: Owned> = history.Change<Symbol>

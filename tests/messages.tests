@@ -1,4 +1,4 @@
-import lineage { EvolveError, GrowError }
+import lineage { CutError, EvolveError, GrowError }
 
 test "a refusal says what to mend" {
   expect "{GrowError.never_meet("Ely", "York")}" == "lineages in 'Ely' and 'York' can never meet"
@@ -31,4 +31,10 @@ test "a refusal over a founding says what's wrong and where" {
   expect "{GrowError.early_pulse(2, "Ely")}" == "pulse 2 is dated before the founding of 'Ely'"
   expect "{GrowError.early_sample("A", "Ely")}"
     == "sample 'A' is dated before the founding of 'Ely'"
+}
+
+test "a refusal of a cut says which fault it is" {
+  expect "{CutError.nothing_kept}" == "there are no samples to keep"
+  expect "{CutError.not_a_sample(7)}" == "7 isn't the number of a sample"
+  expect "{CutError.repeated_sample(1)}" == "sample 1 is listed twice"
 }
