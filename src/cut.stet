@@ -71,11 +71,16 @@ fn Node.attach(edit self, parent: Size, take moves: List<Move>) {
 
 // The moves on the way from a node up to one of its ancestors, latest first.
 fn Tree.moves_between(self, node: Size, ancestor: Size) -> List<Move> {
-  var moves = List<Move>(), top = node
+  @branches_between(node, ancestor).flat_map(branch => @nodes[branch].moves)
+}
+
+// The branches that lead from a node up to one of its ancestors, beginning with the node's own.
+internal fn Tree.branches_between(self, node: Size, ancestor: Size) -> List<Size> {
+  var branches = List<Size>(), top = node
   while top != ancestor {
-    moves.extend(@nodes[top].moves)
+    branches.push(top)
     top = @nodes[top].parent else panic("the ancestor is above the node")
   }
 
-  moves
+  branches
 }

@@ -3,7 +3,7 @@
 part symbols
 
 import random { Rng }
-import ./tree { Tree }
+import ./tree { Cut, CutError, Tree, cut_with_origins }
 import ./waits
 
 // One symbol was replaced by another, on the branch between node `branch` and its parent.
@@ -41,6 +41,29 @@ pub fn History.changes_to(self, node: Size) -> List<Change<Symbol>> {
   }
 
   inherited
+}
+
+// The history of just these samples, on the tree that `Tree.cut` gives. Each node keeps its
+// sequence, so the new root's is the original, and the changes above that root are left out.
+pub fn History.cut(self, keep: [Int]) -> History<Symbol> fails CutError uses nothing {
+  Cut { tree, origins } = cut_with_origins(@tree, keep)
+  var changes = List.filled(tree.nodes.size, List<Change<Symbol>>())
+  for node in 0..tree.root() {
+    parent = tree.nodes[node].parent else panic("only the root has no parent")
+    changes[node] = @changes_between(origins[node], origins[parent], node)
+  }
+
+  History { tree, sequences: origins.map(origin => @sequences[origin]), changes }
+}
+
+// The changes from an ancestor down to a node, earliest first, as if they were all on one branch.
+fn History.changes_between(self, node: Size, ancestor: Size, branch: Size) -> List<Change<Symbol>> {
+  var joined = List<Change<Symbol>>()
+  for step in reverse @tree.branches_between(node, ancestor) {
+    joined.append(@changes[step].map(change => Change { ..change, branch }))
+  }
+
+  joined
 }
 
 // Why no sequences were made.

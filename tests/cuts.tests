@@ -1,4 +1,5 @@
-import lineage { Migration, Population, Resize, Sample, Tree, World }
+import lineage { Change, History, Migration, Population, Resize, Sample, Tree, World }
+import random
 import ./helpers { estimate, grow_from, many_trees, root_date, samples_of, village }
 
 // The world and the samples of README.md's first example.
@@ -21,6 +22,12 @@ const samples: List<Sample> = [
 ]
 
 fn example_tree() -> Tree { grow_from(7, world, samples) }
+
+fn example_history() -> History<u8> {
+  var rng = random.new(7)
+  tree = lineage.grow(world, samples, edit rng)
+  lineage.evolve(tree, "GATTACAGATTACA".bytes, "ACGT".bytes, 0.0005, edit rng)
+}
 
 fn newick_of(tree: Tree, kept: [Int]) -> Text {
   lineage.to_newick(tree, kept.map(sample => samples[sample]))
@@ -73,4 +80,42 @@ test "a cut survey merges as a smaller survey would" {
 test "one survivor is its own root" {
   tree = grow_from(1, village(100.0), samples_of(50, "a", 2000.0)).cut([7])
   expect tree.nodes.size == 1 and root_date(tree) == 2000.0 and tree.total_length() == 0.0
+}
+
+test "a cut history keeps its samples' sequences" {
+  whole = example_history()
+  history = whole.cut([0, 2])
+  expect history.tree == example_tree().cut([0, 2])
+  expect history.sequences[0].utf8_lossy() == "GATTACAGACGACA"
+  expect history.sequences[1].utf8_lossy() == "AATTACCGATTTCA"
+  expect whole.tree.nodes.size == 5 and whole == example_history()
+}
+
+test "a change is reported on its new branch" {
+  whole = example_history()
+  history = whole.cut([2, 0, 1])
+  expect history.sequences[0] == whole.sequences[2]
+  expect history.changes_to(0).map(change => change.branch) == [0, 0, 0]
+  expect history.changes[0] == whole.changes[2].map(change => Change { ..change, branch: 0 })
+  expect history.cut([1, 0]) == whole.cut([0, 2])
+}
+
+test "keeping every sample in order gives the same history" {
+  expect example_history().cut([0, 1, 2]) == example_history()
+}
+
+test "a history refuses the lists that its tree does" {
+  history = example_history()
+  expect history.cut([]) fails :nothing_kept
+  expect history.cut([0, 3]) fails :not_a_sample(3)
+  expect history.cut([99]) fails :not_a_sample(99)
+  expect history.cut([1, 0, 1]) fails :repeated_sample(1)
+  expect history.cut([1, 1, 7]) fails :repeated_sample(1)
+  expect history.cut([1, 7, 1]) fails :not_a_sample(7)
+}
+
+test "the changes and moves above the new root are left out" {
+  history = example_history().cut([0])
+  expect history.sequences.size == 1 and history.sequences[0].utf8_lossy() == "GATTACAGACGACA"
+  expect history.changes_to(0).is_empty() and history.tree.nodes[0].moves.is_empty()
 }
