@@ -1,9 +1,11 @@
 // Runs the package at sizes where anything quadratic or recursive would show, and prints the times.
 
-import lineage { Founding, Migration, Population, Pulse, Resize, Sample, Source, World }
+import lineage { Founding, History, Migration, Population, Pulse, Resize, Sample, Source, World }
 import random
 
 data WrongSequence { sample: Size }
+data WrongCut { kept: Size }
+data SlowCut { kept: Size, time: Duration }
 
 // Populations in a ring, each of which has grown tenfold and trades with its two neighbors.
 fn ring(count: Size, size: F64, rate: F64) -> World {
@@ -53,6 +55,25 @@ fn seasons(count: Size) -> World {
   world
 }
 
+// Cuts the tree and the history down to samples 0, `step`, 2 × `step` and so on.
+fn cut_to_every(step: Size, whole: History<u8>) {
+  kept = whole.tree.sample_count.ceil_div(step)
+  keep = List.filled_by(kept, i => i * step)
+  start = Clock.monotonic()
+  tree = whole.tree.cut(keep)
+  history = whole.cut(keep)
+  time = Clock.monotonic() - start
+
+  if tree.nodes.size != 2 * kept - 1 or history.tree != tree { fail WrongCut { kept } }
+  if step == 1 and history != whole { fail WrongCut { kept } }
+  for at, sample in keep {
+    if history.sequences[at] != whole.sequences[sample] { fail WrongSequence { sample } }
+  }
+
+  if time > 10s { fail SlowCut { kept, time } }
+  Console.print("  tree and history cut to {tree.nodes.size} nodes in {time}")
+}
+
 // The samples go round the populations, and each is `gap` earlier than the one before.
 fn run(title: Str, world: World, sample_count: Size, gap: F64, length: Size, rate: F64) {
   samples = List.filled_by(sample_count, i => Sample {
@@ -81,6 +102,8 @@ fn run(title: Str, world: World, sample_count: Size, gap: F64, length: Size, rat
   Console.print(
     "{title}: {moves} moves in {grown - start}, {changes} changes in {evolved - grown}, {newick.size} bytes of Newick"
   )
+
+  for step in [1, 2, sample_count - 1] { cut_to_every(step, history) }
 }
 
 fn main() {
