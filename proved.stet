@@ -2,7 +2,7 @@
 // whole journey with bytes, characters, words and numbers. Users can't import it.
 
 import random { Rng }
-import ./lineage { Change, Tree }
+import ./lineage { Change, History, Tree }
 import ./src/history { applied, can_apply }
 
 // Evolves a sequence, and returns a node's sequence with the changes that led to it.
@@ -51,10 +51,29 @@ fn trace_by_rule<Symbol: Owned + Copy + Equal>(
   (history.sequences[node], history.changes_to(node))
 }
 
-pub data Input<Symbol: Owned> {
+// Cuts a history, and returns the new root's sequence with the changes from there to a kept sample.
+fn trace_after_cut<Symbol: Owned + Copy + Equal>(
+  whole: History<Symbol>,
+  keep: [Int],
+  sample: Size,
+) -> (List<Symbol>, List<Change<Symbol>>) {
+  require sample < keep.size
+
+  claim if succeeds {
+    can_apply(result.0, result.1)
+      and identical(applied(result.0, result.1), whole.sequences[keep[sample]])
+  }
+
+  history = whole.cut(keep)
+  (history.sequences[history.tree.root()], history.changes_to(sample))
+}
+
+pub data Input<Symbol: Owned + Copy + Equal> {
   original: List<Symbol>,
   alphabet: List<Symbol>,
   answers: List<(Symbol, Rng)>,
+  history: History<Symbol>,
+  keep: List<Int>,
 }
 
 fn trace_both_ways<Symbol: Owned + Copy + Key>(
@@ -66,6 +85,7 @@ fn trace_both_ways<Symbol: Owned + Copy + Key>(
 ) {
   _ = trace_by_alphabet(tree, input.original, input.alphabet, rate, node, edit rng)
   _ = trace_by_rule(tree, input.original, input.answers, rate, node, edit rng)
+  _ = trace_after_cut(input.history, input.keep, node)
 }
 
 pub fn trace_each_kind(

@@ -1,6 +1,6 @@
 // Passes changes forward down a tree, and keeps every node's sequence.
 
-part symbols
+part proofs/history, symbols
 
 import random { Rng }
 import ./tree { Cut, CutError, Tree, cut_with_origins }
@@ -46,21 +46,47 @@ pub fn History.changes_to(self, node: Size) -> List<Change<Symbol>> {
 // The history of just these samples, on the tree that `Tree.cut` gives. Each node keeps its
 // sequence, so the new root's is the original, and the changes above that root are left out.
 pub fn History.cut(self, keep: [Int]) -> History<Symbol> fails CutError uses nothing {
+  claim succeeds == (not keep.is_empty() and @tree.has_samples(keep))
+  claim if fails error { @tree.is_first_fault(error, keep) }
+
+  claim if succeeds {
+    identical(result.tree, @tree.cut(keep))
+      and every i, sample in keep { identical(result.sequences[i], @sequences[sample]) }
+  }
+
   Cut { tree, origins } = cut_with_origins(@tree, keep)
+  sequences = origins.map(origin => @sequences[origin])
   var changes = List.filled(tree.nodes.size, List<Change<Symbol>>())
   for node in 0..tree.root() {
+    invariant changes[tree.root()].is_empty()
+    invariant every done in 0..node { is_inherited(tree, sequences, changes, done) }
+
     parent = tree.nodes[node].parent else panic("only the root has no parent")
     changes[node] = @changes_between(origins[node], origins[parent], node)
   }
 
-  History { tree, sequences: origins.map(origin => @sequences[origin]), changes }
+  History { tree, sequences, changes }
 }
 
 // The changes from an ancestor down to a node, earliest first, as if they were all on one branch.
 fn History.changes_between(self, node: Size, ancestor: Size, branch: Size) -> List<Change<Symbol>> {
+  proved require @tree.descends(node, ancestor)
+
+  claim @leads_down(result, ancestor, node, branch)
+
   var joined = List<Change<Symbol>>()
-  for step in reverse @tree.branches_between(node, ancestor) {
-    joined.append(@changes[step].map(change => Change { ..change, branch }))
+  steps = @tree.branches_between(node, ancestor)
+  for at, step in reverse steps {
+    invariant @leads_down(joined, ancestor, steps.get(at) else ancestor, branch)
+
+    renamed = @changes[step].map(change => Change { ..change, branch })
+    spec above = steps.get(at + 1) else ancestor
+    prove @tree.nodes[step].parent == above
+    prove is_inherited(@tree, @sequences, @changes, step)
+    proof branch_is_ignored(@sequences[above], @changes[step], renamed, branch)
+    prove @leads_down(renamed, above, step, branch)
+    proof changes_join(self, joined, renamed, ancestor, above, step, branch)
+    joined.append(renamed)
   }
 
   joined

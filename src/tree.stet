@@ -1,7 +1,7 @@
 // A finished family tree. Dates count forward, so an ancestor has an earlier date than its
 // descendants. A population is given by its position in the world's list.
 
-part cut, forest
+part cut, descent, forest, proofs/cut
 
 // At this date the line of descent left one population, and carried on in another.
 pub data Move { date: F64, from: Size, to: Size, cause: Cause = :migration }
