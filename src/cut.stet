@@ -26,7 +26,20 @@ pub fn Tree.cut(self, keep: [Int]) -> Tree fails CutError uses nothing {
       and every i, sample in keep { result.nodes[i].coincides_with(@nodes[sample]) }
   }
 
-  cut_with_origins(self, keep).tree
+  // Any two kept samples merge when and where they did, and from the same sides.
+  claim if succeeds { result.has_merges_of(self, keep) }
+
+  // No lineage makes a move that wasn't made before.
+  claim if succeeds {
+    every node in result.nodes {
+      every move in node.moves { @has_move(move) }
+    }
+  }
+
+  cut = cut_with_origins(self, keep)
+  proof merges_are_kept(cut, self, keep)
+  proof moves_are_old(cut, self, keep)
+  cut.tree
 }
 
 // A cut tree, and the number that each of its nodes had in the whole one.

@@ -61,7 +61,7 @@ pub spec fn Node.coincides_with(self, other: Node) -> Bool {
 // first, and then ancestors in their old order, each with its children on the sides where they
 // were.
 pub spec fn is_cut(nodes: [Node], origins: [Size], whole: Tree, keep: [Int]) -> Bool {
-  keep.size <= origins.size
+  1 <= keep.size <= origins.size
     and origins.size == nodes.size
     and (every i, sample in keep { origins[i] == sample })
     and (every i in keep.size..origins.size {
@@ -93,4 +93,23 @@ pub spec fn Tree.merges(self, a: Int, b: Int, ancestor: Int) -> Bool {
     and @nodes[ancestor].children is some((left, right))
     and @descends(a, left)
     and @descends(b, right)
+}
+
+// Whether each two samples merge as those that `keep` names do in the whole tree.
+pub spec fn Tree.has_merges_of(self, whole: Tree, keep: [Int]) -> Bool {
+  every ancestor, node in @nodes {
+    any origin, was in whole.nodes {
+      node.coincides_with(was) and every a in 0..keep.size {
+        every b in 0..keep.size {
+          if @merges(a, b, ancestor) { whole.merges(keep[a], keep[b], origin) }
+        }
+      }
+    }
+  }
+}
+
+pub spec fn Tree.has_move(self, move: Move) -> Bool {
+  any node in @nodes {
+    any made in node.moves { identical(made, move) }
+  }
 }

@@ -75,3 +75,65 @@ proof fn descent_is_transitive(tree: Tree, node: Int, middle: Int, ancestor: Int
     descent_is_transitive(tree, parent, middle, ancestor)
   }
 }
+
+proof fn descent_is_kept(cut: Cut, whole: Tree, keep: [Int], node: Int, ancestor: Int) {
+  require is_cut(cut.tree.nodes, cut.origins, whole, keep), cut.tree.descends(node, ancestor)
+  decreases cut.tree.nodes.size - node
+
+  claim whole.descends(cut.origins[node], cut.origins[ancestor])
+
+  if node == ancestor { return }
+  parent = cut.tree.nodes[node].parent else return
+  descent_is_kept(cut, whole, keep, parent, ancestor)
+  descent_is_transitive(whole, cut.origins[node], cut.origins[parent], cut.origins[ancestor])
+}
+
+proof fn merge_is_kept(cut: Cut, whole: Tree, keep: [Int], a: Int, b: Int, ancestor: Int) {
+  require is_cut(cut.tree.nodes, cut.origins, whole, keep), cut.tree.merges(a, b, ancestor)
+
+  claim whole.merges(cut.origins[a], cut.origins[b], cut.origins[ancestor])
+
+  (left, right) = cut.tree.nodes[ancestor].children else return
+  (old_left, old_right) = whole.nodes[cut.origins[ancestor]].children else return
+  descent_is_kept(cut, whole, keep, a, left)
+  descent_is_kept(cut, whole, keep, b, right)
+  descent_is_transitive(whole, cut.origins[a], cut.origins[left], old_left)
+  descent_is_transitive(whole, cut.origins[b], cut.origins[right], old_right)
+}
+
+proof fn merges_are_kept(cut: Cut, whole: Tree, keep: [Int]) {
+  require is_cut(cut.tree.nodes, cut.origins, whole, keep)
+
+  claim cut.tree.has_merges_of(whole, keep)
+
+  prove every ancestor, origin in cut.origins {
+    every a in 0..keep.size {
+      every b in 0..keep.size {
+        if cut.tree.merges(a, b, ancestor) { whole.merges(keep[a], keep[b], origin) }
+      }
+    }
+  } by {
+    merge_is_kept(cut, whole, keep, a, b, ancestor)
+  }
+}
+
+proof fn trail_is_old(tree: Tree, node: Size, ancestor: Int) {
+  decreases tree.nodes.size - node
+
+  claim every move in tree.trail(node, ancestor) { tree.has_move(move) }
+
+  if node == ancestor or node >= tree.nodes.size { return }
+  parent = tree.nodes[node].parent else return
+  trail_is_old(tree, parent, ancestor)
+  prove identical(tree.trail(node, ancestor), tree.nodes[node].moves + tree.trail(parent, ancestor))
+}
+
+proof fn moves_are_old(cut: Cut, whole: Tree, keep: [Int]) {
+  require is_cut(cut.tree.nodes, cut.origins, whole, keep)
+
+  claim every i, node in cut.tree.nodes {
+    every move in node.moves { whole.has_move(move) }
+  } by {
+    if node.parent is some(parent) { trail_is_old(whole, cut.origins[i], cut.origins[parent]) }
+  }
+}
