@@ -28,6 +28,7 @@ pub type Forest {
     }
   }
   claim every present in @lineages { has_no_repeats(present) }
+  claim if @nodes.size == 2 * @sample_count - 1 { @nodes[@nodes.size - 1].moves.is_empty() }
 
 pub fn Forest.new(tips: [Tip], population_count: Size) -> Forest {
   require tips.size >= 1, tips.all(tip => tip.date.is_finite())
@@ -61,6 +62,8 @@ pub fn Forest.start(edit self, sample: Size) {
 
 // Traces the lineage in this slot of population `to` back to population `from`.
 pub fn Forest.trace_move(edit self, from: Size, to: Size, slot: Size, cause: Cause) {
+  proved require not @is_complete()
+
   node = @lineages[to].swap_remove(slot)
   @nodes[node].add_move(Move { date: @now, from, to, cause })
   @lineages[from].push(node)

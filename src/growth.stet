@@ -148,6 +148,7 @@ fn Process.run_until(edit self, end: F64, plan: Plan, edit forest: Forest, edit 
 fn Process.draw_event(edit self, end: F64, plan: Plan, edit forest: Forest, edit rng: Rng) {
   proved require plan.is_valid() and end <= forest.now and plan.is_followed_by(forest.nodes)
   proved require @has_counted(forest) and can_stay_until(end, forest, plan)
+  proved require not forest.is_complete()
 
   claim @has_counted(forest) and can_stay_until(end, forest, plan)
   claim plan.is_followed_by(forest.nodes) and forest.has_same_clock_and_samples(old forest)
@@ -187,6 +188,7 @@ fn Process.move_from(
 ) {
   proved require plan.is_valid() and end <= forest.now and plan.is_followed_by(forest.nodes)
   proved require @has_counted(forest) and can_stay_until(end, forest, plan)
+  proved require not forest.is_complete()
 
   claim @has_counted(forest) and can_stay_until(end, forest, plan)
   claim plan.is_followed_by(forest.nodes) and forest.has_same_clock_and_samples(old forest)
@@ -268,7 +270,7 @@ fn Process.trace_move(
   cause: Cause,
   edit forest: Forest,
 ) {
-  proved require @has_counted(forest)
+  proved require @has_counted(forest) and not forest.is_complete()
 
   claim @has_counted(forest)
   claim forest.has_only_added(Move { date: forest.now, from, to, cause }, old forest)

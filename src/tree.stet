@@ -27,6 +27,7 @@ pub type Tree { pub readonly nodes: List<Node>, pub readonly sample_count: Size 
   claim @nodes.size == 2 * @sample_count - 1
   claim is_genealogy(@nodes, @sample_count)
   claim every i, node in @nodes { (node.parent is none) == (i == @nodes.size - 1) }
+  claim @nodes[@nodes.size - 1].moves.is_empty()
 
 // The one ancestor of all the samples. If there's a single sample, it's that sample.
 pub fn Tree.root(self) -> Size {
