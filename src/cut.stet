@@ -36,6 +36,8 @@ pub fn Tree.cut(self, keep: [Int]) -> Tree fails CutError uses nothing {
     }
   }
 
+  claim if @is_every_sample(keep) { succeeds and identical(result, self) }
+
   cut = cut_with_origins(self, keep)
   proof merges_are_kept(cut, self, keep)
   proof moves_are_old(cut, self, keep)
@@ -50,6 +52,10 @@ pub fn cut_with_origins(whole: Tree, keep: [Int]) -> Cut {
   claim if fails error { whole.is_first_fault(error, keep) }
   claim if succeeds {
     result.tree.sample_count == keep.size and is_cut(result.tree.nodes, result.origins, whole, keep)
+  }
+
+  claim if succeeds and whole.is_every_sample(keep) {
+    identical(result.tree, whole) and every i, origin in result.origins { origin == i }
   }
 
   // For each old node that a kept lineage has been traced up to, that lineage's new node.
@@ -101,7 +107,9 @@ pub fn cut_with_origins(whole: Tree, keep: [Int]) -> Cut {
   prove lineages[..whole.root()].count(lineage => lineage is not none) == 0
   prove nodes[nodes.size - 1].parent is none
   prove nodes.count(node => node.parent is none) == 1
-  Cut { tree: Tree { nodes, sample_count: keep.size }, origins }
+  cut = Cut { tree: Tree { nodes, sample_count: keep.size }, origins }
+  proof keeping_all_changes_nothing(cut, whole, keep)
+  cut
 }
 
 // For each node, its position in `keep`, if it's there.

@@ -41,6 +41,11 @@ pub spec fn Tree.has_samples(self, numbers: [Int]) -> Bool {
   }
 }
 
+// Whether these are the numbers of all the samples, in order.
+pub spec fn Tree.is_every_sample(self, numbers: [Int]) -> Bool {
+  numbers.size == @sample_count and every i, number in numbers { number == i }
+}
+
 // Whether this error names the first fault that's met in reading a list of samples to keep.
 pub spec fn Tree.is_first_fault(self, error: CutError, keep: [Int]) -> Bool {
   match error {

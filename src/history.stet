@@ -54,12 +54,17 @@ pub fn History.cut(self, keep: [Int]) -> History<Symbol> fails CutError uses not
       and every i, sample in keep { identical(result.sequences[i], @sequences[sample]) }
   }
 
+  claim if @tree.is_every_sample(keep) { succeeds and identical(result, self) }
+
   Cut { tree, origins } = cut_with_origins(@tree, keep)
   sequences = origins.map(origin => @sequences[origin])
   var changes = List.filled(tree.nodes.size, List<Change<Symbol>>())
   for node in 0..tree.root() {
     invariant changes[tree.root()].is_empty()
     invariant every done in 0..node { is_inherited(tree, sequences, changes, done) }
+    invariant if @tree.is_every_sample(keep) {
+      every done in 0..node { identical(changes[done], @changes[done]) }
+    }
 
     parent = tree.nodes[node].parent else panic("only the root has no parent")
     changes[node] = @changes_between(origins[node], origins[parent], node)
@@ -73,10 +78,19 @@ fn History.changes_between(self, node: Size, ancestor: Size, branch: Size) -> Li
   proved require @tree.descends(node, ancestor)
 
   claim @leads_down(result, ancestor, node, branch)
+  claim if @tree.nodes[node].parent == ancestor and branch == node {
+    identical(result, @changes[node])
+  }
 
   var joined = List<Change<Symbol>>()
   steps = @tree.branches_between(node, ancestor)
+  spec is_unchanged = @tree.nodes[node].parent == ancestor and branch == node
+  prove if is_unchanged { steps == [node] }
   for at, step in reverse steps {
+    invariant if is_unchanged {
+      if at == 0 { identical(joined, @changes[node]) } else { joined.is_empty() }
+    }
+
     invariant @leads_down(joined, ancestor, steps.get(at) else ancestor, branch)
 
     renamed = @changes[step].map(change => Change { ..change, branch })

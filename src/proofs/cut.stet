@@ -137,3 +137,69 @@ proof fn moves_are_old(cut: Cut, whole: Tree, keep: [Int]) {
     if node.parent is some(parent) { trail_is_old(whole, cut.origins[i], cut.origins[parent]) }
   }
 }
+
+spec fn keeps_all(cut: Cut, whole: Tree, keep: [Int]) -> Bool {
+  whole.is_every_sample(keep)
+    and cut.tree.sample_count == keep.size
+    and is_cut(cut.tree.nodes, cut.origins, whole, keep)
+}
+
+proof fn origins_spread(cut: Cut, whole: Tree, keep: [Int], low: Int, high: Int) {
+  require keeps_all(cut, whole, keep), 0 <= low <= high < cut.origins.size
+  decreases high
+
+  claim cut.origins[high] - cut.origins[low] >= high - low
+
+  if low < high { origins_spread(cut, whole, keep, low, high - 1) }
+}
+
+// A new child is the old one or is below it. One that's below it already has its parent.
+proof fn children_stay(cut: Cut, whole: Tree, keep: [Int], node: Int) {
+  require keeps_all(cut, whole, keep), 0 <= node < whole.nodes.size
+  require every i, origin in cut.origins { origin == i }
+  decreases node
+
+  claim cut.tree.nodes[node].children == whole.nodes[node].children
+
+  (left, right) = cut.tree.nodes[node].children else return
+  prove whole.merges(left, right, node)
+  if whole.nodes[left].parent is some(parent) and parent < node {
+    children_stay(cut, whole, keep, parent)
+  }
+
+  if whole.nodes[right].parent is some(parent) and parent < node {
+    children_stay(cut, whole, keep, parent)
+  }
+}
+
+proof fn node_stays(cut: Cut, whole: Tree, keep: [Int], node: Size) {
+  require keeps_all(cut, whole, keep), node < whole.nodes.size
+  require every i, origin in cut.origins { origin == i }
+
+  claim identical(cut.tree.nodes[node], whole.nodes[node])
+
+  prove cut.tree.nodes[node].stands_for(node, cut.origins, whole)
+
+  children_stay(cut, whole, keep, node)
+  parent = whole.nodes[node].parent else return
+  children_stay(cut, whole, keep, parent)
+  prove cut.tree.nodes[node].parent == parent
+  prove whole.line(node, parent) == [node]
+  prove identical(whole.trail(node, parent), whole.nodes[node].moves)
+}
+
+proof fn keeping_all_changes_nothing(cut: Cut, whole: Tree, keep: [Int]) {
+  claim if keeps_all(cut, whole, keep) {
+    identical(cut.tree, whole) and every i, origin in cut.origins { origin == i }
+  }
+
+  if not keeps_all(cut, whole, keep) { return }
+  prove every i, origin in cut.origins { origin == i } by {
+    origins_spread(cut, whole, keep, 0, i)
+    origins_spread(cut, whole, keep, i, cut.origins.size - 1)
+  }
+
+  prove every i, node in cut.tree.nodes { identical(node, whole.nodes[i]) } by {
+    node_stays(cut, whole, keep, i)
+  }
+}
