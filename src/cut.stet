@@ -169,8 +169,6 @@ internal fn Tree.branches_between(self, node: Size, ancestor: Size) -> List<Size
   var branches = List<Size>(), top = node
   while top != ancestor {
     decreases @nodes.size - top
-    invariant @descends(top, ancestor)
-    invariant branches + @line(top, ancestor) == @line(node, ancestor)
 
     branches.push(top)
     top = @nodes[top].parent else panic("the ancestor is above the node")

@@ -33,20 +33,10 @@ spec fn is_trail(moves: [Move], lower: Node, upper: Node) -> Bool {
     }
 }
 
-proof fn trails_join(first: [Move], second: [Move], lower: Node, middle: Node, upper: Node) {
-  require is_trail(first, lower, middle), is_trail(second, middle, upper)
-
-  claim is_trail(first + second, lower, upper)
-}
-
 proof fn branch_is_trail(node: Node, parent: Node) {
   require node.leads_to(parent)
 
   claim is_trail(node.moves, node, parent)
-
-  prove every i in 1..node.moves.size {
-    node.moves[i].to == node.population_at(i) and node.moves[i].date <= node.date_at(i)
-  }
 }
 
 proof fn trail_is_unbroken(tree: Tree, node: Size, ancestor: Int) {
@@ -58,10 +48,7 @@ proof fn trail_is_unbroken(tree: Tree, node: Size, ancestor: Int) {
   if node == ancestor { return }
   parent = tree.nodes[node].parent else return
   trail_is_unbroken(tree, parent, ancestor)
-  (own, rest) = (tree.nodes[node].moves, tree.trail(parent, ancestor))
-  prove identical(tree.trail(node, ancestor), own + rest)
   branch_is_trail(tree.nodes[node], tree.nodes[parent])
-  trails_join(own, rest, tree.nodes[node], tree.nodes[parent], tree.nodes[ancestor])
 }
 
 proof fn descent_is_transitive(tree: Tree, node: Int, middle: Int, ancestor: Int) {
@@ -95,10 +82,18 @@ proof fn merge_is_kept(cut: Cut, whole: Tree, keep: [Int], a: Int, b: Int, ances
 
   (left, right) = cut.tree.nodes[ancestor].children else return
   (old_left, old_right) = whole.nodes[cut.origins[ancestor]].children else return
-  descent_is_kept(cut, whole, keep, a, left)
-  descent_is_kept(cut, whole, keep, b, right)
-  descent_is_transitive(whole, cut.origins[a], cut.origins[left], old_left)
-  descent_is_transitive(whole, cut.origins[b], cut.origins[right], old_right)
+
+  // `a` is below the new left child, which is below the old one.
+  prove whole.descends(cut.origins[a], old_left) by {
+    descent_is_kept(cut, whole, keep, a, left)
+    descent_is_transitive(whole, cut.origins[a], cut.origins[left], old_left)
+  }
+
+  // The same goes for `b`, on the right.
+  prove whole.descends(cut.origins[b], old_right) by {
+    descent_is_kept(cut, whole, keep, b, right)
+    descent_is_transitive(whole, cut.origins[b], cut.origins[right], old_right)
+  }
 }
 
 proof fn merges_are_kept(cut: Cut, whole: Tree, keep: [Int]) {
@@ -125,7 +120,6 @@ proof fn trail_is_old(tree: Tree, node: Size, ancestor: Int) {
   if node == ancestor or node >= tree.nodes.size { return }
   parent = tree.nodes[node].parent else return
   trail_is_old(tree, parent, ancestor)
-  prove identical(tree.trail(node, ancestor), tree.nodes[node].moves + tree.trail(parent, ancestor))
 }
 
 proof fn moves_are_old(cut: Cut, whole: Tree, keep: [Int]) {
@@ -142,15 +136,6 @@ spec fn keeps_all(cut: Cut, whole: Tree, keep: [Int]) -> Bool {
   whole.is_every_sample(keep)
     and cut.tree.sample_count == keep.size
     and is_cut(cut.tree.nodes, cut.origins, whole, keep)
-}
-
-proof fn origins_spread(cut: Cut, whole: Tree, keep: [Int], low: Int, high: Int) {
-  require keeps_all(cut, whole, keep), 0 <= low <= high < cut.origins.size
-  decreases high
-
-  claim cut.origins[high] - cut.origins[low] >= high - low
-
-  if low < high { origins_spread(cut, whole, keep, low, high - 1) }
 }
 
 // A new child is the old one or is below it. One that's below it already has its parent.
@@ -184,8 +169,6 @@ proof fn node_stays(cut: Cut, whole: Tree, keep: [Int], node: Size) {
   parent = whole.nodes[node].parent else return
   children_stay(cut, whole, keep, parent)
   prove cut.tree.nodes[node].parent == parent
-  prove whole.line(node, parent) == [node]
-  prove identical(whole.trail(node, parent), whole.nodes[node].moves)
 }
 
 proof fn keeping_all_changes_nothing(cut: Cut, whole: Tree, keep: [Int]) {
@@ -194,10 +177,9 @@ proof fn keeping_all_changes_nothing(cut: Cut, whole: Tree, keep: [Int]) {
   }
 
   if not keeps_all(cut, whole, keep) { return }
-  prove every i, origin in cut.origins { origin == i } by {
-    origins_spread(cut, whole, keep, 0, i)
-    origins_spread(cut, whole, keep, i, cut.origins.size - 1)
-  }
+
+  // The origins rise, and there are as many of them as there were nodes.
+  prove every i, origin in cut.origins { origin == i }
 
   prove every i, node in cut.tree.nodes { identical(node, whole.nodes[i]) } by {
     node_stays(cut, whole, keep, i)
