@@ -83,7 +83,14 @@ pub fn grow(world: World, samples: [Sample], edit rng: Rng, max_moves: Size? = n
   // There's no limit on moves but the caller's.
   claim if fails :too_many_moves(limit) { max_moves == limit }
 
-  growth.grow(worlds.make_plan(world, samples), edit rng, max_moves)
+  plan = worlds.make_plan(world, samples)
+
+  // Without this step, the claim about moves needs a long search.
+  prove every move: Move {
+    if plan.allows(move) { world.allows(move) }
+  }
+
+  growth.grow(plan, edit rng, max_moves)
 }
 
 // Gives the root the original sequence, and scatters changes down the branches.
