@@ -1,10 +1,7 @@
 # Notes
 
 ## Open questions about the spec
-- What is "the original" of a cut history, when the old root doesn't stay? The ticket asks for an ordinary
-  history, whose root has the original and no changes, and a lone survivor has to keep its sequence. So
-  it's taken to be the sequence of the new root, and the changes and moves above that root are dropped.
-  Rule 4 then holds from that sequence, which may differ from the one that was given to `evolve`.
+None.
 
 ## Rules that must always hold
 1. All my samples are in one tree, with the dates and populations that I gave them, and they descend
@@ -21,6 +18,7 @@
 8. Each sample that a cut keeps has the date, population and sequence that it had.
 9. Any two samples that a cut keeps merge on the same date, and in the same population, as they did.
 10. A cut that keeps every sample, in order, gives back just what I gave.
+11. A cut history's original is its new root's sequence, and the moves and changes above that root go.
 
 ## Other rules
 - A single sample is its own root, in any valid world. With no samples, `grow` fails.
