@@ -1,6 +1,8 @@
 import lineage { Change, History, Migration, Population, Resize, Sample, Tree, World }
 import random
-import ./helpers { estimate, grow_from, many_trees, root_date, samples_of, village }
+import ./helpers {
+  estimate, grow_from, many_trees, newick_unless_stopped, root_date, samples_of, village,
+}
 
 // The world and the samples of README.md's first example.
 const world = World {
@@ -49,6 +51,11 @@ test "the kept samples are numbered in the order listed" {
   expect tree.nodes.map(node => node.parent) == [4, 3, 3, 4, none]
   expect newick_of(tree, [2, 0, 1]) == lineage.to_newick(whole, samples)
   expect tree.cut([1, 0]) == whole.cut([0, 2])
+}
+
+test "a list that wasn't reordered with the cut stops the writing of Newick text" {
+  tree = example_tree().cut(each([2, 0, 1], [1, 0, 2]))
+  expect newick_unless_stopped(tree, samples) == none
 }
 
 test "keeping every sample in order gives the same tree" {

@@ -1,5 +1,7 @@
 import lineage { Migration, Move, Population, Sample, Tree, World }
 import random
+import sim
+import tasks
 
 // Samples that share a date and a population.
 pub fn samples_of(count: Size, population: Str, date: F64 = 0.0) -> List<Sample> {
@@ -39,6 +41,15 @@ pub fn expect_stranded(world: World, samples: [Sample], first: Str, second: Str)
     and a == first
     and b == second
   expect rng.float() == unused.float()
+}
+
+// The text that's written with this list, or none if the call panics.
+pub fn newick_unless_stopped(tree: Tree, samples: [Sample]) -> Text? {
+  sim.allow_panics(1)
+  tasks.isolated(() => lineage.to_newick(tree, samples)) catch stop {
+    expect stop.reason == :panic
+    return none
+  }
 }
 
 pub fn moves_of(tree: Tree) -> List<Move> { tree.nodes.flat_map(node => node.moves) }
