@@ -3,7 +3,7 @@
 
 import lineage { Change, History, Pulse, Tree }
 import random { Rng }
-import ./helpers { islands, samples_of }
+import ./helpers { all_samples, islands, samples_of, some_samples }
 
 // Around 1e18 dates are 128 apart, so many merges and moves share one.
 fn random_history(date: F64, edit rng: Rng) -> History<u8> {
@@ -12,15 +12,6 @@ fn random_history(date: F64, edit rng: Rng) -> History<u8> {
   samples = samples_of(1 + rng.below(7), "a", date) + samples_of(rng.below(6), "b", date - 100.0)
   tree = lineage.grow(world, samples, edit rng)
   lineage.evolve(tree, "GATC".bytes, "ACGT".bytes, 0.01, edit rng)
-}
-
-fn all_samples(tree: Tree) -> List<Int> { List.filled_by(tree.sample_count, i => i) }
-
-fn some_samples(tree: Tree, edit rng: Rng) -> List<Int> {
-  var keep = all_samples(tree)
-  rng.shuffle(edit keep)
-  keep.truncate(1 + rng.below(keep.size))
-  keep
 }
 
 fn last_common_ancestor(tree: Tree, a: Int, b: Int) -> Int {

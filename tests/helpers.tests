@@ -1,5 +1,5 @@
 import lineage { Migration, Move, Population, Sample, Tree, World }
-import random
+import random { Rng }
 import sim
 import tasks
 
@@ -41,6 +41,15 @@ pub fn expect_stranded(world: World, samples: [Sample], first: Str, second: Str)
     and a == first
     and b == second
   expect rng.float() == unused.float()
+}
+
+pub fn all_samples(tree: Tree) -> List<Int> { List.filled_by(tree.sample_count, i => i) }
+
+pub fn some_samples(tree: Tree, edit rng: Rng) -> List<Int> {
+  var keep = all_samples(tree)
+  rng.shuffle(edit keep)
+  keep.truncate(1 + rng.below(keep.size))
+  keep
 }
 
 // The text that's written with this list, or none if the call panics.
