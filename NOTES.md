@@ -4,8 +4,8 @@
 None.
 
 ## Rules that must always hold
-1. All my samples are in one tree, with the dates and populations that I gave them, and they descend
-   from one ancestor.
+1. All my samples are in one tree, with the names, dates and populations that I gave them, and they
+   descend from one ancestor.
 2. Lineages merge only while they share a population. No lineage is in a population before its founding,
    and every move follows a founding, a pulse or a migration that I gave, on a date when it applies.
 3. No ancestor is younger than its descendants.
@@ -15,10 +15,11 @@ None.
 6. Merges, moves and changes are as frequent as my sizes, shares and rates say. Each lineage in a
    population is as likely to move or merge as any other.
 7. The same input and the same random numbers give the same history.
-8. Each sample that a cut keeps has the date, population and sequence that it had.
+8. Each sample that a cut keeps has the name, date, population and sequence that it had.
 9. Any two samples that a cut keeps merge on the same date, and in the same population, as they did.
 10. A cut that keeps every sample, in order, gives back just what I gave.
 11. A cut history's original is its new root's sequence, and the moves and changes above that root go.
+12. Every name in Newick text is that of the sample at that leaf, after any cuts.
 
 ## Other rules
 - A single sample is its own root, in any valid world. With no samples, `grow` fails.
@@ -38,7 +39,8 @@ None.
 - To give a migration no start or no end, leave that date out. An infinite one is refused.
 - A migration's move or a merge can be rounded to exactly the date on which the migration starts or
   ends, or the population is founded.
-- Populations need different names. Samples don't, since their names are only labels.
+- Populations need different names. Samples don't, since their names are only labels. But the names are
+  part of a tree, so two trees are equal only if their names are.
 - Resizes can share a date, and then the last one holds. They can't overlap.
 - Sizes and the length of a generation are finite and above 0, rates are finite and at least 0, and
   dates are finite. If they're so extreme that working out a rate, a date or the tree's length

@@ -45,7 +45,8 @@ pub fn grow(world: World, samples: [Sample], edit rng: Rng, max_moves: Size? = n
   // The leaves are the caller's samples, in order. Tree's own claims cover its shape.
   claim if succeeds {
     result.sample_count == samples.size and every i, sample in samples {
-      world.places(sample, result.nodes[i].date, result.nodes[i].population)
+      result.names[i] == sample.name
+        and world.places(sample, result.nodes[i].date, result.nodes[i].population)
     }
   }
 
@@ -90,7 +91,7 @@ pub fn grow(world: World, samples: [Sample], edit rng: Rng, max_moves: Size? = n
     if plan.allows(move) { world.allows(move) }
   }
 
-  growth.grow(plan, edit rng, max_moves)
+  growth.grow(plan, samples.map(sample => sample.name), edit rng, max_moves)
 }
 
 // Gives the root the original sequence, and scatters changes down the branches.
@@ -174,10 +175,11 @@ pub fn evolve_with<Symbol: Owned + Copy + Equal>(
   history.scatter(tree, original, rate, edit rng, replacement, _ => true)
 }
 
-// Writes a tree in the Newick format, with its branch lengths and the names of the samples that it
-// was grown from.
-pub fn to_newick(tree: Tree, samples: [Sample]) -> Text {
-  require samples.size == tree.sample_count
+// Writes a tree in the Newick format, with its branch lengths and its samples' names.
+//
+// There's no need to give `samples`. If they're given, their names must be the tree's, in order.
+pub fn to_newick(tree: Tree, samples: [Sample]? = none) -> Text {
+  require if samples is some(given) { given.map(sample => sample.name) == tree.names }
 
-  newick.write(tree, samples.map(sample => sample.name))
+  newick.write(tree)
 }

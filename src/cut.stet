@@ -26,6 +26,8 @@ pub fn Tree.cut(self, keep: [Int]) -> Tree fails CutError uses nothing {
       and every i, sample in keep { result.nodes[i].coincides_with(@nodes[sample]) }
   }
 
+  claim if succeeds { result.has_names_of(self, keep) }
+
   // Any two kept samples merge when and where they did, and from the same sides.
   claim if succeeds { result.has_merges_of(self, keep) }
 
@@ -54,6 +56,7 @@ pub fn cut_with_origins(whole: Tree, keep: [Int]) -> Cut {
     result.tree.sample_count == keep.size and is_cut(result.tree.nodes, result.origins, whole, keep)
   }
 
+  claim if succeeds { result.tree.has_names_of(whole, keep) }
   claim if succeeds and whole.is_every_sample(keep) {
     identical(result.tree, whole) and every i, origin in result.origins { origin == i }
   }
@@ -107,7 +110,8 @@ pub fn cut_with_origins(whole: Tree, keep: [Int]) -> Cut {
   prove lineages[..whole.root()].count(lineage => lineage is not none) == 0
   prove nodes[nodes.size - 1].parent is none
   prove nodes.count(node => node.parent is none) == 1
-  cut = Cut { tree: Tree { nodes, sample_count: keep.size }, origins }
+  names = keep.map(sample => whole.names[sample])
+  cut = Cut { tree: Tree { nodes, sample_count: keep.size, names }, origins }
   proof keeping_all_changes_nothing(cut, whole, keep)
   cut
 }

@@ -100,6 +100,13 @@ pub spec fn Tree.merges(self, a: Int, b: Int, ancestor: Int) -> Bool {
     and @descends(b, right)
 }
 
+// Whether each sample has the name of the one that `keep` picks from the whole tree.
+pub spec fn Tree.has_names_of(self, whole: Tree, keep: [Int]) -> Bool {
+  @names.size == keep.size and every i, sample in keep {
+    0 <= sample < whole.names.size and @names[i] == whole.names[sample]
+  }
+}
+
 // Whether each two samples merge as those that `keep` names do in the whole tree.
 pub spec fn Tree.has_merges_of(self, whole: Tree, keep: [Int]) -> Bool {
   every ancestor, node in @nodes {

@@ -88,14 +88,15 @@ pub fn Forest.merge(edit self, population: Size, slot: Size, other_slot: Size) {
   _ = @lineages[population].swap_remove(other_slot)
 }
 
-pub fn Forest.into_tree(take self) -> Tree {
-  require @is_complete()
+pub fn Forest.into_tree(take self, take names: List<Text>) -> Tree {
+  require @is_complete(), names.size == @sample_count
 
   claim identical(result.nodes, old @nodes) and result.sample_count == old @sample_count
+  claim result.names == old names
 
   // Just one node has no parent, and the last has none, since a parent comes after its child.
   prove @nodes[@nodes.size - 1].parent is none
-  Tree { sample_count: @sample_count, nodes: take @nodes }
+  Tree { sample_count: @sample_count, nodes: take @nodes, names }
 }
 
 fn Node.add_move(edit self, move: Move) {

@@ -11,13 +11,14 @@ import ./waits
 import ./weights { Weights }
 import ./world { GrowError, Plan, Route, RouteId }
 
-pub fn grow(plan: Plan, edit rng: Rng, max_moves: Size?) -> Tree {
+pub fn grow(plan: Plan, take names: List<Text>, edit rng: Rng, max_moves: Size?) -> Tree {
   proved require plan.is_valid()
 
   claim if succeeds {
     result.sample_count == plan.tips.size and plan.is_followed_by(result.nodes)
   }
 
+  claim if succeeds { result.names == old names }
   claim if succeeds and max_moves is some(limit) { count_moves(result.nodes) <= limit }
   claim if fails error { error is :out_of_range | :too_many_moves(_) }
   claim if fails :too_many_moves(limit) { max_moves == limit }
@@ -43,7 +44,7 @@ pub fn grow(plan: Plan, edit rng: Rng, max_moves: Size?) -> Tree {
   proof lineages_can_go_on(forest, plan, appointments, appointments.size, -F64.infinity())
   process.run_until(-F64.infinity(), plan, edit forest, edit rng)
   if not forest.is_complete() { fail GrowError.out_of_range }
-  tree = forest.into_tree()
+  tree = forest.into_tree(names)
   if not tree.total_length().is_finite() { fail GrowError.out_of_range }
   tree
 }

@@ -5,9 +5,7 @@ import ./tree { Tree }
 // What's left to write. Samples of many dates can make a tree too deep for recursion.
 type Task = subtree(Size) | comma | close(Size)
 
-pub fn write(tree: Tree, names: [Text]) -> Text {
-  require names.size == tree.sample_count
-
+pub fn write(tree: Tree) -> Text {
   var text = "", tasks: List<Task> = [:subtree(tree.root())]
   while tasks.pop() is some(task) {
     match task {
@@ -15,7 +13,7 @@ pub fn write(tree: Tree, names: [Text]) -> Text {
         text.push('(')
         tasks.extend([:close(node), :subtree(right), :comma, :subtree(left)])
       } else {
-        add_name(edit text, names[node])
+        add_name(edit text, tree.names[node])
         add_length(edit text, tree, node)
       }
       :comma => text.push(',')

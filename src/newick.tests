@@ -1,26 +1,26 @@
 import ./tree { Forest, Tip }
 
 // Samples at date 0 join one line of descent, 1.5 apart.
-fn ladder(count: Size) -> Tree {
-  var forest = Forest.new(List.filled(count, Tip { date: 0.0, population: 0 }), 1)
+fn ladder(names: [Text]) -> Tree {
+  var forest = Forest.new(List.filled(names.size, Tip { date: 0.0, population: 0 }), 1)
   forest.go_back_to(0.0)
   forest.start(0)
-  for sample in 1..count {
+  for sample in 1..names.size {
     forest.go_back_to(-1.5 * F64(sample))
     forest.start(sample)
     forest.merge(0, 0, 1)
   }
 
-  forest.into_tree()
+  forest.into_tree(names)
 }
 
 test "a tree is written with its names and branch lengths" {
-  expect write(ladder(3), ["A", "B-1", "c.2"]) == "((A:1.5,B-1:1.5):1.5,c.2:3);"
-  expect write(ladder(1), ["A"]) == "A;"
+  expect write(ladder(["A", "B-1", "c.2"])) == "((A:1.5,B-1:1.5):1.5,c.2:3);"
+  expect write(ladder(["A"])) == "A;"
 }
 
 test "a name that could be misread is quoted" {
-  expect write(ladder(3), ["St John's", "a_b", "x:(1,2);"])
+  expect write(ladder(["St John's", "a_b", "x:(1,2);"]))
     == "(('St John''s':1.5,'a_b':1.5):1.5,'x:(1,2);':3);"
 }
 
@@ -36,7 +36,7 @@ test "only ASCII letters, digits, dots and hyphens go unquoted" {
       "'{name}';"
     }
 
-    expect write(ladder(1), [name]) == expected
+    expect write(ladder([name])) == expected
   }
 }
 
@@ -47,11 +47,11 @@ test "a branch's length reads back exactly" {
   forest.start(0)
   forest.start(1)
   forest.merge(0, 0, 1)
-  text = write(forest.into_tree(), ["A", "B"])
+  text = write(forest.into_tree(["A", "B"]))
   expect text.cut(',').0.trim_prefix("(A:").to_float() == length
 }
 
 test "a very deep tree is written" {
-  text = write(ladder(100_000), List.filled(100_000, "A"))
+  text = write(ladder(List.filled(100_000, "A")))
   expect text.starts_with("(".repeat(99_999) + "A:1.5,A:1.5)") and text.ends_with(",A:149998.5);")
 }

@@ -23,8 +23,13 @@ pub type Node {
 
 // The samples come first, in the order that they were given. The ancestors follow from the latest
 // to the earliest, so the root is last.
-pub type Tree { pub readonly nodes: List<Node>, pub readonly sample_count: Size }
+pub type Tree {
+  pub readonly nodes: List<Node>,
+  pub readonly sample_count: Size,
+  pub readonly names: List<Text>,  // For each sample.
+}
   claim @nodes.size == 2 * @sample_count - 1
+  claim @names.size == @sample_count
   claim is_genealogy(@nodes, @sample_count)
   claim every i, node in @nodes { (node.parent is none) == (i == @nodes.size - 1) }
   claim @nodes[@nodes.size - 1].moves.is_empty()

@@ -18,7 +18,7 @@ fn three_sample_tree() -> Tree {
   expect not forest.is_complete()
   forest.go_back_to(1.5)
   forest.merge(1, 1, 0)
-  forest.into_tree()
+  forest.into_tree(["A", "B", "C"])
 }
 
 test "merges and moves are recorded in the tree" {
@@ -33,7 +33,7 @@ test "merges and moves are recorded in the tree" {
 
 test "a single sample is its own root" {
   forest = Forest.new([Tip { date: 3.0, population: 0 }], 1)
-  expect forest.is_complete() and forest.into_tree().root() == 0
+  expect forest.is_complete() and forest.into_tree(["A"]).root() == 0
 }
 
 test "a branch runs from a node to its parent" {

@@ -53,6 +53,34 @@ test "the kept samples are numbered in the order listed" {
   expect tree.cut([1, 0]) == whole.cut([0, 2])
 }
 
+test "reordering the samples reorders their names, and leaves the Newick text as it was" {
+  text = "(C:378.7051872311356,(B:475.15856459935935,A:475.15856459935935):53.546622631776245);"
+  whole = example_tree()
+  expect whole.names == ["A", "B", "C"] and lineage.to_newick(whole) == text
+
+  tree = whole.cut([2, 0, 1])
+  expect tree.names == ["C", "A", "B"] and lineage.to_newick(tree) == text
+  expect newick_of(tree, [2, 0, 1]) == text
+}
+
+test "the names last through a second cut, and through evolving" {
+  once = example_tree().cut([2, 0, 1])
+  var rng = random.new(7)
+  tree = each(
+    once.cut([1, 0]),
+    example_history().cut([2, 0, 1]).cut([1, 0]).tree,
+    lineage.evolve(once.cut([1, 0]), "GATTACA".bytes, "ACGT".bytes, 0.0005, edit rng).tree,
+  )
+
+  expect tree.names == ["A", "C"]
+  expect lineage.to_newick(tree) == "(C:378.7051872311356,A:528.7051872311356);"
+}
+
+test "one survivor is written as its name" {
+  expect lineage.to_newick(example_tree().cut([1])) == "B;"
+  expect lineage.to_newick(example_history().cut([1]).tree) == "B;"
+}
+
 test "a list that wasn't reordered with the cut stops the writing of Newick text" {
   tree = example_tree().cut(each([2, 0, 1], [1, 0, 2]))
   expect newick_unless_stopped(tree, samples) == none

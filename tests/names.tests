@@ -48,6 +48,13 @@ fn Slip.make(self, take samples: List<Sample>, edit rng: Rng) -> List<Sample> {
   samples
 }
 
+test "a tree knows its samples' names, and is written with them" (seed: Int) {
+  var rng = random.new(seed)
+  (tree, samples) = random_survivors(edit rng)
+  expect tree.names == samples.map(sample => sample.name)
+  expect lineage.to_newick(tree) == plain_newick(tree, tree.root(), samples)
+}
+
 test "a list with the right names gives the true text, and any other stops the call" (seed: Int) {
   var rng = random.new(seed)
   (tree, samples) = random_survivors(edit rng)

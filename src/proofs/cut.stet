@@ -135,6 +135,7 @@ proof fn moves_are_old(cut: Cut, whole: Tree, keep: [Int]) {
 spec fn keeps_all(cut: Cut, whole: Tree, keep: [Int]) -> Bool {
   whole.is_every_sample(keep)
     and cut.tree.sample_count == keep.size
+    and cut.tree.has_names_of(whole, keep)
     and is_cut(cut.tree.nodes, cut.origins, whole, keep)
 }
 
