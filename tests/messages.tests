@@ -1,4 +1,5 @@
 import lineage { CutError, EvolveError, GrowError }
+import ./helpers { grow_from, islands, samples_of, towns }
 
 test "a refusal says what to mend" {
   expect "{GrowError.never_meet("Ely", "York")}" == "lineages in 'Ely' and 'York' can never meet"
@@ -6,6 +7,24 @@ test "a refusal says what to mend" {
     == "the rate of migration from 'Ely' to 'York' must be finite and at least 0"
   expect "{GrowError.too_many_moves(9)}" == "the lineages hadn't met after max_moves = 9 moves"
   expect "{EvolveError.not_in_alphabet(2)}" == "symbol 2 of the original isn't in the alphabet"
+}
+
+test "a refusal says that migrations with a start aren't enough" (seed: Int) {
+  var world = islands(100.0, 0.1)
+  samples = samples_of(2, "a", 2000.0)
+  expect grow_from(seed, world, samples) succeeds
+
+  for edit migration in world.migrations { migration.start = -1_000_000.0 }
+  expect grow_from(seed, world, samples) fails error
+    and "{error}"
+      == "lineages could be left apart for good in 'a' and 'b': far enough back, no migration brings them together (one with a start isn't enough)"
+}
+
+test "a world with no migration is refused in the same words" {
+  samples = samples_of(1, "Ely", 2000.0) + samples_of(1, "York", 2000.0)
+  expect grow_from(7, towns(["Ely", "York"]), samples) fails error
+    and "{error}"
+      == "lineages could be left apart for good in 'Ely' and 'York': far enough back, no migration brings them together (one with a start isn't enough)"
 }
 
 test "a refusal of a dated world says what's wrong and where" {
