@@ -188,6 +188,41 @@ test "a dated world is refused if it could strand lineages, and otherwise gives 
   expect 2000 < refusals < 8000
 }
 
+fn refusal(world: World, samples: [Sample]) -> Text? {
+  _ = grow_from(1, world, samples) catch error { return "{error}" }
+  none
+}
+
+fn with_migration(world: World, from: Text, to: Text, start: F64?) -> World {
+  World { ..world, migrations: world.migrations + [Migration { from, to, rate: 0.1, start }] }
+}
+
+test "a refusal says what's true of its world, and which kind of migration would help" {
+  dates: List<F64> = [-40.0, -20.0, 0.0, 20.0]
+  var dice = Dice { rng: random.new(3), dates }, refusals = 0
+  for _ in 0..1000 {
+    world = dice.world()
+    samples = dice.samples(world)
+    message = refusal(world, samples) else continue
+    refusals += 1
+
+    // The model only says that they could be, so the message mustn't say more.
+    named = strandings(world, samples, dates).filter(
+      ((a, b)) => message.starts_with("lineages could be left apart for good in '{a}' and '{b}': ")
+    )
+
+    expect not named.is_empty()
+
+    (a, b) = named[0]
+    expect message.contains("far enough back, no migration brings them together")
+    expect refusal(with_migration(world, a, b, start: none), samples) != message
+    expect message.contains("one with a start isn't enough")
+    expect refusal(with_migration(world, a, b, start: -1e6), samples) is not none
+  }
+
+  expect refusals > 200
+}
+
 test "a dated world with extreme numbers gives a true history or a fitting reason" {
   dates: List<F64> = [-1e300, -1.0, 0.0, 5e-324, 1e18]
   amounts: List<F64> = [5e-324, 1e-20, 0.5, 30.0, 1e20, 1.7e308]
