@@ -10,8 +10,8 @@ None.
    and every move follows a founding, a pulse or a migration that I gave, on a date when it applies.
 3. No ancestor is younger than its descendants.
 4. Applying the changes along a sample's branch path to the original gives exactly its sequence.
-5. I'm told that populations can never meet, and am not left waiting, exactly when my world could leave
-   lineages apart for good. That follows its dates and my samples' dates, and is the same for every seed.
+5. I'm told that lineages could be left apart for good, and am not left waiting, exactly when my world
+   could leave them so. That follows its dates and my samples' dates, and is the same for every seed.
 6. Merges, moves and changes are as frequent as my sizes, shares and rates say. Each lineage in a
    population is as likely to move or merge as any other.
 7. The same input and the same random numbers give the same history.

@@ -59,7 +59,7 @@ GrowError is Shown {
       :bad_sample_date(name) => "the date of sample '{name}' isn't finite"
       :early_sample(name, population) =>
         "sample '{name}' is dated before the founding of '{population}'"
-      :never_meet(a, b) => "lineages in '{a}' and '{b}' can never meet"
+      :never_meet(a, b) => "lineages could be left apart for good in '{a}' and '{b}': far enough back, no migration brings them together (one with a start isn't enough)"
       :too_many_moves(limit) => "the lineages hadn't met after max_moves = {limit} moves"
       :out_of_range => "the sizes, rates or dates are too extreme for 64-bit floats"
     }

@@ -2,7 +2,8 @@ import lineage { CutError, EvolveError, GrowError }
 import ./helpers { grow_from, islands, samples_of, towns }
 
 test "a refusal says what to mend" {
-  expect "{GrowError.never_meet("Ely", "York")}" == "lineages in 'Ely' and 'York' can never meet"
+  expect "{GrowError.never_meet("Ely", "York")}"
+    == "lineages could be left apart for good in 'Ely' and 'York': far enough back, no migration brings them together (one with a start isn't enough)"
   expect "{GrowError.bad_migration_rate("Ely", "York")}"
     == "the rate of migration from 'Ely' to 'York' must be finite and at least 0"
   expect "{GrowError.too_many_moves(9)}" == "the lineages hadn't met after max_moves = 9 moves"
