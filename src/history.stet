@@ -2,6 +2,7 @@
 
 part proofs/history, symbols
 
+import cost
 import random { Rng }
 import ./tree { Cut, CutError, Tree, cut_with_origins }
 import ./waits
@@ -27,6 +28,9 @@ pub fn History.changes_to(self, node: Size) -> List<Change<Symbol>> {
 
   claim identical(result, @tree.path_to(node).flat_map(branch => @changes[branch]))
   claim can_apply(original, result) and identical(applied(original, result), @sequences[node])
+
+  // Depth alone costs nothing. Other lists have no limit here, since a symbol can be of any size.
+  claim if result.is_empty() { cost.steps() <= 20 }
 
   path = @tree.path_to(node)
   var inherited = List<Change<Symbol>>()

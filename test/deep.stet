@@ -1,10 +1,11 @@
 // Lists each sample's changes in very deep trees, where walking every path would take minutes.
 
-import lineage { History, Population, Sample, Tree, World }
+import lineage { Change, History, Population, Sample, Tree, World }
 import random { Rng }
 import tasks
 
 data WrongCount { expected: Int, found: Int }
+data WrongChanges { sample: Size }
 
 // The samples are so far apart that each merges with the one before it.
 fn ladder(sample_count: Size, edit rng: Rng) -> Tree {
@@ -31,10 +32,36 @@ fn check_count(found: Int, expected: Int) {
   if found != expected { fail WrongCount { expected, found } }
 }
 
+fn unnumbered(changes: [Change<u8>]) -> List<Change<u8>> {
+  changes.map(change => Change { ..change, branch: 0 })
+}
+
 fn main() {
   var rng = random.new(7)
   tree = ladder(300_000, edit rng)
   history = lineage.evolve(tree, "GATTACA".bytes, "ACGT".bytes, 1e-7, edit rng)
   check_count(history.changes.sum(branch => branch.size), 21)
   check_count(count_listed("a few changes", history), 2_929_276)
+
+  unchanged = lineage.evolve(tree, "GATTACA".bytes, "ACGT".bytes, 0.0, edit rng)
+  check_count(count_listed("no changes", unchanged), 0)
+
+  halved = history.cut(List.filled_by(150_000, i => 2 * i))
+  _ = count_listed("every second sample", halved)
+  for sample in 0..halved.tree.sample_count {
+    if unnumbered(halved.changes_to(sample)) != unnumbered(history.changes_to(2 * sample)) {
+      fail WrongChanges { sample }
+    }
+  }
+
+  // Most branches get a chance to change, and this rule turns down nearly all of them.
+  stubborn = lineage.evolve_with(tree, "GATTACA".bytes, 0.01, edit rng, (symbol, edit draws) => {
+    if draws.chance(1e-5) { "ACGT".bytes[draws.below(4)] } else { symbol }
+  })
+
+  _ = count_listed("a caller's rule", stubborn)
+  for sample in [0, 150_000, 299_999] {
+    on_path = tree.path_to(sample).flat_map(branch => stubborn.changes[branch])
+    if stubborn.changes_to(sample) != on_path { fail WrongChanges { sample } }
+  }
 }
