@@ -9,7 +9,8 @@ None.
 2. Lineages merge only while they share a population. No lineage is in a population before its founding,
    and every move follows a founding, a pulse or a migration that I gave, on a date when it applies.
 3. No ancestor is younger than its descendants.
-4. Applying the changes along a sample's branch path to the original gives exactly its sequence.
+4. A node's listed changes are exactly those on its path from the root, in order, and applying them to the
+   original gives exactly its sequence.
 5. I'm told that lineages could be left apart for good, and am not left waiting, exactly when my world
    could leave them so. That follows its dates and my samples' dates, and is the same for every seed.
 6. Merges, moves and changes are as frequent as my sizes, shares and rates say. Each lineage in a

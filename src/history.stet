@@ -10,15 +10,21 @@ import ./waits
 // One symbol was replaced by another, on the branch between node `branch` and its parent.
 pub data Change<Symbol: Owned> { branch: Size, date: F64, position: Size, from: Symbol, to: Symbol }
 
-// Both lists have an item for each node of the tree, so they begin with the samples.
+// The lists have an item for each node of the tree, so they begin with the samples.
 pub type History<Symbol: Owned + Copy + Equal> {
   pub readonly tree: Tree,
   pub readonly sequences: List<List<Symbol>>,
   pub readonly changes: List<List<Change<Symbol>>>,  // Those on each branch, earliest first.
+  // The nearest ancestor whose branch has changes, so that `changes_to` can skip those with none.
+  changed_above: List<Size?>,
 }
   claim @sequences.size == @tree.nodes.size and @changes.size == @tree.nodes.size
   claim @changes[@changes.size - 1].is_empty()
   claim every node in 0..@tree.nodes.size { is_inherited(@tree, @sequences, @changes, node) }
+  claim are_changed_above(@changed_above, @tree, @changes)
+
+// Without this, the private field would stop other packages from comparing histories.
+History is Equal
 
 // The changes on the branches from the root down to this node, earliest first.
 pub fn History.changes_to(self, node: Size) -> List<Change<Symbol>> {
@@ -32,19 +38,64 @@ pub fn History.changes_to(self, node: Size) -> List<Change<Symbol>> {
   // Depth alone costs nothing. Other lists have no limit here, since a symbol can be of any size.
   claim if result.is_empty() { cost.steps() <= 20 }
 
-  path = @tree.path_to(node)
+  branches = @changed_branches(node)
   var inherited = List<Change<Symbol>>()
-  for at, branch in path {
-    invariant identical(inherited, path[..at].flat_map(step => @changes[step]))
-    invariant can_apply(original, inherited)
-    invariant identical(applied(original, inherited), @sequences[path[max(at - 1, 0)]])
+  for at, branch in reverse branches {
+    invariant identical(inherited, @changes_down_to(branches.get(at)))
+    invariant inherited.size >= branches.size - max(at, 1)
+    invariant if inherited.is_empty() { cost.steps() <= 15 * branches.size - 4 * at }
 
-    proof applies_in_parts(original, inherited, @changes[branch])
-    prove is_inherited(@tree, @sequences, @changes, branch)
+    proof skipping_loses_nothing(self, branch)
     inherited.extend(@changes[branch])
   }
 
+  proof changes_follow_path(self, node, @tree.path_to(node))
+  proof changes_give_sequence(self, node)
   inherited
+}
+
+// A node's own branch, and then those above it that have changes, nearest first.
+fn History.changed_branches(self, node: Size) -> List<Size> {
+  proved require node < @tree.nodes.size
+
+  claim result.first() == node and every i, branch in result {
+    branch < @tree.nodes.size and @changed_above[branch] == result.get(i + 1)
+  }
+
+  // The work follows the number of changes, however deep the node is.
+  claim every i in 1..result.size { not @changes[result[i]].is_empty() }
+  claim cost.steps() <= 10 * result.size
+
+  var branches: List<Size> = [node], top = node
+  while @changed_above[top] is some(above) {
+    decreases @tree.nodes.size - top
+    invariant branches.size >= 1 and branches[0] == node and branches[branches.size - 1] == top
+    invariant every branch in branches { branch < @tree.nodes.size }
+    invariant every i in 1..branches.size { @changed_above[branches[i - 1]] == branches[i] }
+
+    branches.push(above)
+    top = above
+  }
+
+  branches
+}
+
+fn find_changed_above<Symbol: Owned>(tree: Tree, changes: [List<Change<Symbol>>]) -> List<Size?> {
+  proved require changes.size == tree.nodes.size
+
+  claim are_changed_above(result, tree, changes)
+
+  var above = List<Size?>.filled(tree.nodes.size, none)
+  for node in reverse 0..tree.root() {
+    invariant every done in node..tree.nodes.size {
+      above[done] == nearest_changed(tree, changes, done)
+    }
+
+    parent = tree.nodes[node].parent else panic("only the root has no parent")
+    above[node] = if changes[parent].is_empty() { above[parent] } else { parent }
+  }
+
+  above
 }
 
 // The history of just these samples, on the tree that `Tree.cut` gives. Each node keeps its
@@ -74,7 +125,8 @@ pub fn History.cut(self, keep: [Int]) -> History<Symbol> fails CutError uses not
     changes[node] = @changes_between(origins[node], origins[parent], node)
   }
 
-  History { tree, sequences, changes }
+  changed_above = find_changed_above(tree, changes)
+  History { tree, sequences, changes, changed_above }
 }
 
 // The changes from an ancestor down to a node, earliest first, as if they were all on one branch.
@@ -175,7 +227,8 @@ pub fn scatter<Symbol: Owned + Copy + Equal>(
     sequences[node] = sequence
   }
 
-  History { tree, sequences, changes }
+  changed_above = find_changed_above(tree, changes)
+  History { tree, sequences, changes, changed_above }
 }
 
 data Branch { node: Size, start: F64, end: F64 }
@@ -285,6 +338,32 @@ pub spec fn is_inherited<Symbol: Owned + Copy + Equal>(
         and can_apply(sequences[parent], changes[node])
         and identical(applied(sequences[parent], changes[node]), sequences[node])
     }
+}
+
+// The nearest of a node's ancestors that has a change on its branch.
+spec fn nearest_changed<Symbol: Owned>(
+  tree: Tree,
+  changes: [List<Change<Symbol>>],
+  node: Size,
+) -> Size? {
+  decreases tree.nodes.size - node
+
+  claim if result is some(above) {
+    node < above < changes.size and not changes[above].is_empty()
+  }
+
+  if node >= tree.nodes.size or changes.size != tree.nodes.size { return none }
+  parent = try tree.nodes[node].parent
+  if changes[parent].is_empty() { nearest_changed(tree, changes, parent) } else { parent }
+}
+
+spec fn are_changed_above<Symbol: Owned>(
+  above: [Size?],
+  tree: Tree,
+  changes: [List<Change<Symbol>>],
+) -> Bool {
+  above.size == tree.nodes.size
+    and every node in 0..above.size { above[node] == nearest_changed(tree, changes, node) }
 }
 
 proof fn applies_in_parts<Symbol: Owned + Copy + Equal>(
