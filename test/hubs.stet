@@ -2,7 +2,7 @@
 // would take minutes.
 
 import lineage { Migration, Population, Pulse, Sample, Tree, World }
-import random
+import random { Rng }
 import tasks
 
 type WrongOutcome = refused | not_refused | another_tree
@@ -20,6 +20,42 @@ fn hub_world(island_count: Size, start: F64?) -> World {
 
   world
 }
+
+// Up to three hubs, which are replaced over and over. Migrations or pulses may bring lineages back
+// to them, and the islands may be replaced too. Unless the migrations have a start, they can take
+// every lineage to the first hub.
+fn random_hub_world(start: F64?, edit rng: Rng) -> World {
+  names: List<Text> = ["hub", "port", "fort"]
+  hubs = names.first_items(1 + rng.below(3))
+  var world = World { populations: hubs.map(name => Population { name, size: 100.0 }) }
+  for hub in hubs {
+    world.migrations.push(Migration { from: "hub", to: hub, rate: 0.01, start })
+  }
+
+  // Each is the share of the islands that it applies to.
+  (trading, ending) = (random_share(edit rng), random_share(edit rng))
+  (raided, replaced) = (random_share(edit rng), random_share(edit rng))
+  for number in 0..100_000 {
+    (island, hub, date) = ("{number}", hubs[rng.below(hubs.size)], F64(rng.below(100_000)))
+    world.populations.push(Population { name: island, size: 100.0 })
+    world.migrations.push(Migration { from: hub, to: island, rate: 0.01, start })
+    world.pulses.push(Pulse { from: island, to: hub, date, share: 1.0 })
+
+    end = if rng.chance(ending) { date } else { none }
+    if rng.chance(trading) {
+      world.migrations.push(Migration { from: island, to: hub, rate: 1e-7, start, end })
+    }
+
+    if rng.chance(raided) {
+      share = if rng.chance(replaced) { 1.0 } else { 0.5 }
+      world.pulses.push(Pulse { from: hub, to: island, date: F64(rng.below(100_000)), share })
+    }
+  }
+
+  world
+}
+
+fn random_share(edit rng: Rng) -> F64 { [0.0, 0.5, 1.0][rng.below(3)] }
 
 // The tree of two samples from the hub, or none if they could be left apart. It fails if that takes
 // long.
@@ -48,5 +84,13 @@ fn main() {
 
   if grow_quickly("a hub with starts", hub_world(100_000, start: -1.0)) is not none {
     fail WrongOutcome.not_refused
+  }
+
+  var rng = random.new(1)
+  for number in 0..12 {
+    start = if number % 3 == 2 { -1.0 } else { none }
+    is_refused = grow_quickly("random hubs {number}", random_hub_world(start, edit rng)) is none
+    if is_refused and start is none { fail WrongOutcome.refused }
+    if not is_refused and start is not none { fail WrongOutcome.not_refused }
   }
 }
