@@ -44,9 +44,12 @@ pub fn distant_places(plan: Plan, appointments: [Appointment], among: Among) -> 
 
 // Trying every route at every date would be quadratic. So once a route has been tried, it waits for
 // a change in the one population that could make it matter again, or is dropped if it has closed.
+// It only goes from `entrances` to `exits` and back when both its populations have been emptied.
 type Reach {
-  can_hold: List<Bool>,          // For each population, whether a lineage can be in it now.
-  waiting: List<List<RouteId>>,  // For each population.
+  can_hold: List<Bool>,  // For each population, whether a lineage can be in it now.
+  exits: List<List<RouteId>>,  // For each population, routes that wait for a lineage to be there.
+  entrances: List<List<RouteId>>,  // For each population, routes that have led lineages there.
+  emptied: List<Size>,  // The populations that have been emptied on this date.
   untried: List<RouteId>,
 }
 
@@ -70,7 +73,9 @@ fn Reach.new(plan: Plan) -> Reach {
   count = plan.routes.size
   Reach {
     can_hold: List.filled(count, false),
-    waiting: List.filled(count, List<RouteId>()),
+    exits: List.filled(count, List<RouteId>()),
+    entrances: List.filled(count, List<RouteId>()),
+    emptied: [],
     untried,
   }
 }
@@ -94,9 +99,7 @@ fn Reach.keep(edit self, appointment: Appointment, plan: Plan, among: Among) {
   claim follows_step(old @can_hold, @can_hold, plan, among, appointment.instant())
 
   match appointment.event {
-    :sample(sample) => if among.first <= sample < among.end {
-      @set(plan.tips[sample].population, true)
-    }
+    :sample(sample) => if among.first <= sample < among.end { @fill(plan.tips[sample].population) }
     :pulse(index) => @follow_pulse(plan.pulses[index])
     :founding(population) => @follow_founding(population, plan)
     :route_opens(id) => @untried.push(id)
@@ -104,22 +107,30 @@ fn Reach.keep(edit self, appointment: Appointment, plan: Plan, among: Among) {
   }
 }
 
-fn Reach.set(edit self, population: Size, can_hold: Bool) {
-  claim @can_hold == (old @can_hold).with_item_at(population, can_hold)
+fn Reach.fill(edit self, population: Size) {
+  claim @can_hold == (old @can_hold).with_item_at(population, true)
   claim @keeps_routes_of(old self)
 
-  if @can_hold[population] == can_hold { return }
-  @can_hold[population] = can_hold
-  @untried.extend(@waiting[population])
-  @waiting[population].clear()
+  if @can_hold[population] { return }
+  @can_hold[population] = true
+  @untried.extend(@exits[population])
+  @exits[population].clear()
+}
+
+fn Reach.empty(edit self, population: Size) {
+  claim @can_hold == (old @can_hold).with_item_at(population, false)
+  claim @keeps_routes_of(old self)
+
+  @can_hold[population] = false
+  @emptied.push(population)
 }
 
 fn Reach.follow_pulse(edit self, pulse: PlannedPulse) {
   claim @keeps_routes_of(old self)
 
   if not @can_hold[pulse.to] { return }
-  @set(pulse.from, true)
-  if pulse.share == 1.0 { @set(pulse.to, false) }
+  @fill(pulse.from)
+  if pulse.share == 1.0 { @empty(pulse.to) }
 }
 
 fn Reach.follow_founding(edit self, population: Size, plan: Plan) {
@@ -139,34 +150,58 @@ fn Reach.follow_founding(edit self, population: Size, plan: Plan) {
   for source in sources {
     invariant @keeps_routes_of(old self)
 
-    @set(source.population, true)
+    @fill(source.population)
   }
 
-  @set(population, false)
+  @empty(population)
 }
 
 // Follows the routes that run just before this date, as far as they go.
 fn Reach.migrate(edit self, date: F64, plan: Plan) {
   proved require plan.is_valid() and @is_for(plan)
 
-  claim @is_for(plan) and @untried.is_empty() and is_spread(old @can_hold, @can_hold, plan, date)
-  claim every id: RouteId {
-    if (old self).tracks(id, plan) and runs(id, plan, date) { @tracks(id, plan) }
+  claim @untried.is_empty() and @emptied.is_empty() and @has_migrated_from(old self, plan, date)
+
+  while @emptied.last() is some(population) {
+    decreases @emptied.size
+    invariant @has_migrated_from(old self, plan, date)
+
+    @refill(population, date, plan)
+    _ = @emptied.pop()
   }
 
   while @untried.pop() is some(id) {
     decreases (@can_hold.count(can_hold => not can_hold), @untried.size)
-    invariant every other: RouteId {
-      if (old self).tracks(other, plan) and runs(other, plan, date) { @tracks(other, plan) }
-    }
+    invariant @has_migrated_from(old self, plan, date)
 
-    route = plan.route(id)
-    if not route.runs_just_before(date) { continue }
-    if @can_hold[id.to] {
-      @set(route.from, true)
-      @waiting[route.from].push(id)
-    } else {
-      @waiting[id.to].push(id)
-    }
+    @try_route(id, date, plan)
+  }
+}
+
+// One way back in is enough, so the rest of a hub's many entrances are left waiting.
+fn Reach.refill(edit self, population: Size, date: F64, plan: Plan) {
+  proved require plan.is_valid() and @is_for(plan)
+
+  claim @has_migrated_from(old self, plan, date)
+  claim @can_hold[population] or @entrances[population].is_empty()
+
+  while not @can_hold[population] and @entrances[population].pop() is some(id) {
+    decreases (Int(not @can_hold[population]), @entrances[population].size)
+    invariant @has_migrated_from(old self, plan, date)
+
+    @try_route(id, date, plan)
+  }
+}
+
+fn Reach.try_route(edit self, id: RouteId, date: F64, plan: Plan) {
+  proved require plan.is_valid() and @is_for(plan)
+
+  route = plan.route(id)
+  if not route.runs_just_before(date) { return }
+  if @can_hold[id.to] {
+    @fill(route.from)
+    @entrances[route.from].push(id)
+  } else {
+    @exits[id.to].push(id)
   }
 }

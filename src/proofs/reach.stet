@@ -80,21 +80,27 @@ spec fn runs(id: RouteId, plan: Plan, date: F64) -> Bool {
 }
 
 spec fn Reach.is_for(self, plan: Plan) -> Bool {
-  @can_hold.size == plan.routes.size and @waiting.size == plan.routes.size
+  @can_hold.size == plan.routes.size
+    and @exits.size == plan.routes.size
+    and @entrances.size == plan.routes.size
 }
 
 // Whether a route will be tried, either next or as soon as it could lead somewhere new.
 spec fn Reach.tracks(self, id: RouteId, plan: Plan) -> Bool {
   plan.has_id(id)
     and (@untried.has(id)
-      or @waits(id, id.to, false)
-      or @waits(id, plan.routes[id.to][id.slot].from, true))
+      or @is_exit(id, id.to)
+      or @is_entrance(id, plan.routes[id.to][id.slot].from))
 }
 
-spec fn Reach.waits(self, id: RouteId, population: Size, can_hold: Bool) -> Bool {
-  @can_hold.get(population) == can_hold
-    and population < @waiting.size
-    and @waiting[population].has(id)
+spec fn Reach.is_exit(self, id: RouteId, population: Size) -> Bool {
+  @can_hold.get(population) == false and population < @exits.size and @exits[population].has(id)
+}
+
+spec fn Reach.is_entrance(self, id: RouteId, population: Size) -> Bool {
+  (@can_hold.get(population) == true or @emptied.has(population))
+    and population < @entrances.size
+    and @entrances[population].has(id)
 }
 
 spec fn Reach.tracks_all_of(self, earlier: Reach, plan: Plan) -> Bool {
@@ -106,13 +112,22 @@ spec fn Reach.tracks_all_of(self, earlier: Reach, plan: Plan) -> Bool {
 // Whether each route is untried, or is still waiting for a change that hasn't come.
 spec fn Reach.keeps_routes_of(self, earlier: Reach) -> Bool {
   @can_hold.size == earlier.can_hold.size
-    and @waiting.size == earlier.waiting.size
+    and @exits.size == earlier.exits.size
+    and @entrances.size == earlier.entrances.size
     and (every id in earlier.untried { @untried.has(id) })
-    and every p, ids in earlier.waiting {
-      every id in ids {
-        @untried.has(id) or (@waiting[p].has(id) and @can_hold.get(p) == earlier.can_hold.get(p))
+    and every p: Size {
+      every id: RouteId {
+        (if earlier.is_exit(id, p) { @untried.has(id) or @is_exit(id, p) })
+          and if earlier.is_entrance(id, p) { @is_entrance(id, p) }
       }
     }
+}
+
+// Whether only routes that run just before this date have been followed, and none of those is lost.
+spec fn Reach.has_migrated_from(self, earlier: Reach, plan: Plan, date: F64) -> Bool {
+  @is_for(plan) and is_spread(earlier.can_hold, @can_hold, plan, date) and every id: RouteId {
+    if earlier.tracks(id, plan) and runs(id, plan, date) { @tracks(id, plan) }
+  }
 }
 
 // Whether each route that may run before this date is tracked, or opens at a later appointment.
@@ -163,7 +178,7 @@ proof fn routes_are_followed(
 ) {
   require plan.is_valid(), is_schedule(appointments, plan), is_last_of_date(appointments, at)
   require before.misses_none(plan, appointments, at + 1, appointments[at].date)
-  require after.is_for(plan), after.untried.is_empty()
+  require after.is_for(plan), after.untried.is_empty(), after.emptied.is_empty()
   require every id: RouteId {
     if before.tracks(id, plan) and runs(id, plan, appointments[at].date) { after.tracks(id, plan) }
   }
