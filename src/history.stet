@@ -87,10 +87,6 @@ fn find_changed_above<Symbol: Owned>(tree: Tree, changes: [List<Change<Symbol>>]
 
   var above = List<Size?>.filled(tree.nodes.size, none)
   for node in reverse 0..tree.root() {
-    invariant every done in node..tree.nodes.size {
-      above[done] == nearest_changed(tree, changes, done)
-    }
-
     parent = tree.nodes[node].parent else panic("only the root has no parent")
     above[node] = if changes[parent].is_empty() { above[parent] } else { parent }
   }

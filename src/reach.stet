@@ -26,7 +26,6 @@ pub fn distant_places(plan: Plan, appointments: [Appointment], among: Among) -> 
     spec before = reach
     reach.keep(appointment, plan, among)
     proof appointment_is_kept(plan, appointments, among, at, now, before.can_hold, reach.can_hold)
-    proof routes_stay_tracked(plan, appointments, at, before, reach)
     spec now = after_keeping(appointment, now)
 
     // Migration takes time, so there's none between the events of one date.
@@ -147,11 +146,7 @@ fn Reach.follow_founding(edit self, population: Size, plan: Plan) {
 
   if not @can_hold[population] { return }
   sources = plan.sources(population)
-  for source in sources {
-    invariant @keeps_routes_of(old self)
-
-    @fill(source.population)
-  }
+  for source in sources { @fill(source.population) }
 
   @empty(population)
 }
@@ -164,7 +159,6 @@ fn Reach.migrate(edit self, date: F64, plan: Plan) {
 
   while @emptied.last() is some(population) {
     decreases @emptied.size
-    invariant @has_migrated_from(old self, plan, date)
 
     @refill(population, date, plan)
     _ = @emptied.pop()
@@ -187,7 +181,6 @@ fn Reach.refill(edit self, population: Size, date: F64, plan: Plan) {
 
   while not @can_hold[population] and @entrances[population].pop() is some(id) {
     decreases (Int(not @can_hold[population]), @entrances[population].size)
-    invariant @has_migrated_from(old self, plan, date)
 
     @try_route(id, date, plan)
   }

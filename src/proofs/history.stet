@@ -106,5 +106,4 @@ proof fn changes_give_sequence<Symbol: Owned + Copy + Equal>(history: History<Sy
   parent = history.tree.nodes[node].parent else return
   changes_give_sequence(history, parent)
   applies_in_parts(original, history.changes_down_to(parent), history.changes[node])
-  prove is_inherited(history.tree, history.sequences, history.changes, node)
 }

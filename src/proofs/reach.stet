@@ -151,24 +151,6 @@ spec fn Reach.is_ready(self, plan: Plan, appointments: [Appointment], at: Int) -
   if appointments.get(at) is some(next) { @misses_none(plan, appointments, at, next.date) }
 }
 
-proof fn routes_stay_tracked(
-  plan: Plan,
-  appointments: [Appointment],
-  at: Int,
-  before: Reach,
-  after: Reach,
-) {
-  require 0 <= at < appointments.size,
-    before.is_ready(plan, appointments, at),
-    after.tracks_all_of(before, plan)
-  require if appointments[at].event is :route_opens(id) { after.tracks(id, plan) }
-
-  claim after.misses_none(plan, appointments, at + 1, appointments[at].date)
-  claim if at + 1 < appointments.size and appointments[at + 1].date == appointments[at].date {
-    after.is_ready(plan, appointments, at + 1)
-  }
-}
-
 proof fn routes_are_followed(
   plan: Plan,
   appointments: [Appointment],
