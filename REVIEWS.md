@@ -1,4 +1,6 @@
 # Reviews
+Each review describes the package as it was then. Gaps 1, 4 and 8 have since been mended, and so has the hub
+in gap 7. The owner made gap 2 a rule, and the rest stay as built.
 
 ## 2027-01-07: the whole package, after cuts were added (9c22d33)
 **No bug was found.** Everything was tried from projects that import the package.
