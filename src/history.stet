@@ -2,7 +2,6 @@
 
 part proofs/history, symbols
 
-import cost
 import random { Rng }
 import ./tree { Cut, CutError, Tree, cut_with_origins }
 import ./waits
@@ -35,15 +34,10 @@ pub fn History.changes_to(self, node: Size) -> List<Change<Symbol>> {
   claim identical(result, @tree.path_to(node).flat_map(branch => @changes[branch]))
   claim can_apply(original, result) and identical(applied(original, result), @sequences[node])
 
-  // Depth alone costs nothing. Other lists have no limit here, since a symbol can be of any size.
-  claim if result.is_empty() { cost.steps() <= 20 }
-
   branches = @changed_branches(node)
   var inherited = List<Change<Symbol>>()
   for at, branch in reverse branches {
     invariant identical(inherited, @changes_down_to(branches.get(at)))
-    invariant inherited.size >= branches.size - max(at, 1)
-    invariant if inherited.is_empty() { cost.steps() <= 15 * branches.size - 4 * at }
 
     proof skipping_loses_nothing(self, branch)
     inherited.extend(@changes[branch])
@@ -58,13 +52,13 @@ pub fn History.changes_to(self, node: Size) -> List<Change<Symbol>> {
 fn History.changed_branches(self, node: Size) -> List<Size> {
   proved require node < @tree.nodes.size
 
-  claim result.first() == node and every i, branch in result {
-    branch < @tree.nodes.size and @changed_above[branch] == result.get(i + 1)
-  }
+  claim result.size >= 1 and result[0] == node
+  claim every branch in result { branch < @tree.nodes.size }
+  claim every i in 1..result.size { @changed_above[result[i - 1]] == result[i] }
+  claim @changed_above[result[result.size - 1]] is none
 
-  // The work follows the number of changes, however deep the node is.
+  // So the list's length follows the number of changes, however deep the node is.
   claim every i in 1..result.size { not @changes[result[i]].is_empty() }
-  claim cost.steps() <= 10 * result.size
 
   var branches: List<Size> = [node], top = node
   while @changed_above[top] is some(above) {

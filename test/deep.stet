@@ -15,6 +15,32 @@ fn ladder(sample_count: Size, edit rng: Rng) -> Tree {
   lineage.grow(world, samples, edit rng)
 }
 
+// A deep history with up to about 100 changes, which may be cut before it's evolved, after or both.
+fn random_history(whole: Tree, edit rng: Rng) -> History<u8> {
+  tree = if rng.chance(0.5) { whole.cut(most_samples(whole, edit rng)) } else { whole }
+  rate = [0.0, 1.0, 10.0, 100.0][rng.below(4)] / tree.total_length()
+  history = lineage.evolve(tree, "A".bytes, "ACGT".bytes, rate, edit rng)
+  if rng.chance(0.5) { history.cut(most_samples(history.tree, edit rng)) } else { history }
+}
+
+fn most_samples(tree: Tree, edit rng: Rng) -> List<Int> {
+  var keep: List<Int> = List.filled_by(tree.sample_count, i => i)
+  rng.shuffle(edit keep)
+  keep.truncate(keep.size - rng.below(keep.size / 2))
+  keep
+}
+
+// How many changes the samples inherit in all, worked out in one pass down the tree.
+fn count_inherited(history: History<u8>) -> Int {
+  var counts = List.filled(history.tree.nodes.size, 0)
+  for branch, node in reverse history.tree.nodes {
+    parent = node.parent else continue
+    counts[branch] = counts[parent] + history.changes[branch].size
+  }
+
+  counts[..history.tree.sample_count].sum()
+}
+
 // Lists each sample's changes, and counts them. It fails if that takes long.
 fn count_listed(title: Str, history: History<u8>) -> Int {
   start = Clock.monotonic()
@@ -63,5 +89,10 @@ fn main() {
   for sample in [0, 150_000, 299_999] {
     on_path = tree.path_to(sample).flat_map(branch => stubborn.changes[branch])
     if stubborn.changes_to(sample) != on_path { fail WrongChanges { sample } }
+  }
+
+  for number in 0..8 {
+    drawn = random_history(tree, edit rng)
+    check_count(count_listed("random history {number}", drawn), count_inherited(drawn))
   }
 }
