@@ -3,7 +3,7 @@
 
 import lineage { Founding, Migration, Move, Pulse, Sample, Source, Tree, World }
 import random { Rng }
-import ./helpers { grow_from, moves_of, towns }
+import ./helpers { grow_from, moves_of, refusal, towns }
 
 const names: List<Text> = ["a", "b", "c", "d"]
 
@@ -186,11 +186,6 @@ test "a dated world is refused if it could strand lineages, and otherwise gives 
   }
 
   expect 2000 < refusals < 8000
-}
-
-fn refusal(world: World, samples: [Sample]) -> Text? {
-  _ = grow_from(1, world, samples) catch error { return "{error}" }
-  none
 }
 
 fn with_migration(world: World, from: Text, to: Text, start: F64?) -> World {

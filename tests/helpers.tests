@@ -8,6 +8,11 @@ pub fn samples_of(count: Size, population: Str, date: F64 = 0.0) -> List<Sample>
   List.filled_by(count, i => Sample { name: "{population}{i}", date, population })
 }
 
+// Two samples from population "a", at 2000.
+pub fn named_pair(first: Str, second: Str) -> List<Sample> {
+  [first, second].map(name => Sample { name, date: 2000.0, population: "a" })
+}
+
 // A world with one population, "a".
 pub fn village(size: F64) -> World { World { populations: [Population { name: "a", size }] } }
 
@@ -32,6 +37,12 @@ pub fn grow_from(seed: Int, world: World, samples: [Sample], max_moves: Size? = 
 pub fn many_trees(world: World, samples: [Sample]) -> List<Tree> {
   var rng = random.new(1)
   List.filled_by(10_000, _ => lineage.grow(world, samples, edit rng))
+}
+
+// The words in which `grow` refuses this input, if it does.
+pub fn refusal(world: World, samples: [Sample]) -> Text? {
+  _ = grow_from(1, world, samples) catch error { return "{error}" }
+  none
 }
 
 // Expects a refusal that no seed could change, since it comes before any number is drawn.

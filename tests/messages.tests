@@ -1,5 +1,8 @@
-import lineage { CutError, EvolveError, GrowError }
-import ./helpers { grow_from, islands, samples_of, towns }
+import lineage { CutError, EvolveError, Founding, GrowError, Migration, Pulse, Sample, Source }
+import random
+import ./helpers {
+  expect_stranded, grow_from, islands, named_pair, refusal, samples_of, towns, village,
+}
 
 test "a refusal says what to mend" {
   expect "{GrowError.never_meet("Ely", "York")}"
@@ -57,4 +60,60 @@ test "a refusal of a cut says which fault it is" {
   expect "{CutError.nothing_kept}" == "there are no samples to keep"
   expect "{CutError.not_a_sample(7)}" == "7 isn't the number of a sample"
   expect "{CutError.repeated_sample(1)}" == "sample 1 is listed twice"
+}
+
+test "a world's faults are reported one at a time, in a fixed order" {
+  var world = towns(["a", "b", "a", "c"]), samples = List<Sample>()
+  world.generation = 0.0
+  world.populations[3].size = 0.0
+  world.populations[1].founding = Founding {
+    date: 0.0,
+    sources: [Source { population: "a", share: 0.5 }],
+  }
+
+  world.migrations = [Migration { from: "a", to: "b", rate: -1.0 }]
+  world.pulses = [Pulse { from: "a", to: "b", date: 5.0, share: 2.0 }]
+
+  expect refusal(world, samples) == "there are no samples"
+  samples = samples_of(1, "X", 2000.0)
+  expect refusal(world, samples) == "the length of a generation must be finite and above 0"
+  world.generation = 1.0
+  expect refusal(world, samples) == "each size of 'c' must be finite and above 0"
+  world.populations[3].size = 100.0
+  expect refusal(world, samples) == "two populations are named 'a'"
+  world.populations[2].name = "d"
+  expect refusal(world, samples) == "the shares in the founding of 'b' don't add up to 1"
+  world.populations[1].founding = none
+  expect refusal(world, samples)
+    == "the rate of migration from 'a' to 'b' must be finite and at least 0"
+  world.migrations = []
+  expect refusal(world, samples) == "the share of pulse 0 must be from 0 to 1"
+  world.pulses = []
+  expect refusal(world, samples) == "no population is named 'X'"
+}
+
+test "the faults in evolving are reported one at a time, in a fixed order" {
+  (original, alphabet, rate, message) = each(
+    ("AC", "A", -1.0, "symbol 1 of the original isn't in the alphabet"),
+    ("AA", "A", -1.0, "the rate of change must be finite and at least 0"),
+    ("AA", "A", 1e20, "nothing can change in an alphabet of fewer than two different symbols"),
+    ("AA", "AC", 1e20, "this rate, sequence and tree would give more changes than a list holds"),
+  )
+
+  var rng = random.new(7)
+  tree = lineage.grow(village(100.0), named_pair("A", "B"), edit rng)
+  expect lineage.evolve(tree, original.bytes, alphabet.bytes, rate, edit rng) fails error
+    and "{error}" == message
+}
+
+// Any two of the three would be a true answer. This only records which are named.
+test "of three towns apart, the two that are named can depend on whether the world has dates" {
+  var world = towns(["Ely", "York", "Bath"])
+  samples = world.populations.flat_map(town => samples_of(1, town.name, 2000.0))
+  expect_stranded(world, samples, "Ely", "Bath")
+  expect_stranded(world, samples.reversed(), "Ely", "Bath")
+
+  world.pulses = [Pulse { from: "Ely", to: "York", date: 1000.0, share: 0.0 }]
+  expect_stranded(world, samples, "Ely", "Bath")
+  expect_stranded(world, samples.reversed(), "York", "Bath")
 }

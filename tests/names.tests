@@ -2,7 +2,7 @@
 
 import lineage { Sample, Tree }
 import random { Rng }
-import ./helpers { newick_unless_stopped, some_samples, village }
+import ./helpers { grow_from, named_pair, newick_unless_stopped, some_samples, village }
 
 // With so few to choose from, names are often repeated, and samples often differ only in name.
 fn random_sample(edit rng: Rng) -> Sample {
@@ -64,4 +64,18 @@ test "a list with the right names gives the true text, and any other stops the c
   given = each(Slip.all).make(samples, edit rng)
   is_right = given.map(sample => sample.name) == samples.map(sample => sample.name)
   expect newick_unless_stopped(tree, given) == if is_right { true_text } else { none }
+}
+
+test "trees that differ only in a name aren't equal, until that sample is cut away" {
+  first = grow_from(7, village(100.0), named_pair("A", "B"))
+  second = grow_from(7, village(100.0), named_pair("A", "Z"))
+  expect first.nodes == second.nodes and first != second
+  expect first.cut([0]) == second.cut([0])
+}
+
+test "an empty name is written as nothing" {
+  samples = named_pair("", "é")
+  expect lineage.to_newick(grow_from(7, village(100.0), samples[..1])) == ";"
+  expect lineage.to_newick(grow_from(7, village(100.0), samples))
+    == "('é':120.58962602474503,:120.58962602474503);"
 }
