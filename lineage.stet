@@ -11,6 +11,7 @@ import ./src/alphabet { Alphabet }
 import ./src/growth
 import ./src/history
 import ./src/newick
+import ./src/planning
 import ./src/sizes
 import ./src/tree as trees
 import ./src/world as worlds
@@ -84,7 +85,7 @@ pub fn grow(world: World, samples: [Sample], edit rng: Rng, max_moves: Size? = n
   // There's no limit on moves but the caller's.
   claim if fails :too_many_moves(limit) { max_moves == limit }
 
-  plan = worlds.make_plan(world, samples)
+  plan = planning.make_plan(world, samples)
 
   // Without this step, the claim about moves needs a long search.
   prove every move: Move {

@@ -39,7 +39,7 @@ pub fn Plan.sources(self, population: Size) -> [PlannedSource] {
   founding.sources
 }
 
-fn Plan.find_separated(self) -> (Size, Size)? {
+pub fn Plan.find_separated(self) -> (Size, Size)? {
   proved require @is_valid()
 
   claim if result is none { not @can_strand() }

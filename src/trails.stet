@@ -4,13 +4,13 @@
 part of world
 
 // Whether the first sample's lineage can be left in `a`, and another's apart from it in `b`.
-spec fn Plan.can_strand_in(self, a: Int, b: Int) -> Bool {
+pub spec fn Plan.can_strand_in(self, a: Int, b: Int) -> Bool {
   @reaches(Among { first: 0, end: 1 }, a, distant_past())
     and @reaches(Among { first: 1, end: @tips.size }, b, distant_past())
     and not meeting.can_meet(@links(), a, b)
 }
 
-spec fn Plan.can_strand(self) -> Bool {
+pub spec fn Plan.can_strand(self) -> Bool {
   @tips.size >= 2 and any a in 0..@routes.size {
     any b in 0..@routes.size {
       @is_reached_by_any(a) and @is_reached_by_any(b) and not meeting.can_meet(@links(), a, b)
@@ -18,7 +18,7 @@ spec fn Plan.can_strand(self) -> Bool {
   }
 }
 
-spec fn Plan.is_reached_by_any(self, population: Int) -> Bool {
+pub spec fn Plan.is_reached_by_any(self, population: Int) -> Bool {
   @reaches(Among { first: 0, end: 1 }, population, distant_past())
     or @reaches(Among { first: 1, end: @tips.size }, population, distant_past())
 }

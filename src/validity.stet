@@ -72,7 +72,7 @@ pub spec fn World.bears_out(self, error: GrowError, samples: [Sample]) -> Bool {
 }
 
 // Whether the error names a fault that the world has, whatever the samples are.
-spec fn World.bears_out_alone(self, error: GrowError) -> Bool {
+internal spec fn World.bears_out_alone(self, error: GrowError) -> Bool {
   error is not :no_samples and @bears_out(error, [])
 }
 

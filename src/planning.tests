@@ -1,3 +1,5 @@
+import ./sizes { Resize }
+
 fn two_towns() -> World {
   World {
     populations: [Population { name: "Ely", size: 50.0 }, Population { name: "York", size: 80.0 }],
