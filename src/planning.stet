@@ -2,6 +2,7 @@
 
 part agreement, proofs/planning
 
+import ./checks { has_numbers }
 import ./instants { Instant, Stop, Trail, distant_past }
 import ./meeting
 import ./sizes
@@ -28,17 +29,15 @@ pub fn make_plan(world: World, samples: [Sample]) -> Plan {
   plan
 }
 
+// Each part is checked as it's planned, so this order decides which of several faults is reported.
 fn checked_plan(world: World, samples: [Sample]) -> Plan {
   claim succeeds == world.is_valid_with(samples)
   claim if succeeds { is_plan_for(result, world, samples) and result.is_valid() }
   claim if fails error { world.bears_out(error, samples) }
   claim never fails :never_meet(_, _)
 
-  if samples.is_empty() { fail GrowError.no_samples }
-  if not is_positive(world.generation) { fail GrowError.bad_generation }
-  for population in world.populations { check_population(population) }
-
-  numbers = population_numbers(world)
+  checks.check_basics(world, samples)
+  numbers = checks.population_numbers(world)
   foundings = planned_foundings(world, numbers)
   routes = planned_routes(world, numbers)
   pulses = planned_pulses(world, numbers)
@@ -74,7 +73,6 @@ fn planned_founding(
   claim if succeeds { is_founded_as(world, population, result) }
 
   founding = try population.founding
-  name = population.name
   var sources = List<PlannedSource>()
   for at, source in founding.sources {
     invariant every kept in sources { world.draws_on(founding, kept.population) }
@@ -84,19 +82,13 @@ fn planned_founding(
       }
     }
 
-    from =
-      numbers.get(source.population) else fail GrowError.unknown_source(name, source.population)
-    if not is_share(source.share) { fail GrowError.bad_source_share(name, source.population) }
-    if world.populations[from].first_date() >= founding.date {
-      fail GrowError.late_source(name, source.population)
-    }
-
+    from = checks.check_source(world, source, population.name, founding.date, numbers)
     if source.share > 0.0 {
       sources.push(PlannedSource { population: from, share: source.share })
     }
   }
 
-  if not (founding.total_share() - 1.0).abs() <= 1e-9 { fail GrowError.bad_share_total(name) }
+  checks.check_share_total(founding, population.name)
   PlannedFounding { date: founding.date, sources }
 }
 
@@ -109,9 +101,7 @@ fn planned_routes(world: World, numbers: Map<Text, Size>) -> List<List<Route>> {
 
   var routes = List.filled(world.populations.size, List<Route>())
   for index, migration in world.migrations {
-    from = number_of(migration.from, numbers)
-    to = number_of(migration.to, numbers)
-    check_migration(migration, index)
+    (from, to) = checks.check_migration(migration, index, numbers)
     both_founded = max(world.populations[from].first_date(), world.populations[to].first_date())
     start = max(migration.start else both_founded, both_founded)
     end = migration.end else F64.infinity()
@@ -134,18 +124,7 @@ fn planned_pulses(world: World, numbers: Map<Text, Size>) -> List<PlannedPulse> 
 
   var planned = List<PlannedPulse>()
   for index, pulse in world.pulses {
-    from = numbers.get(pulse.from) else fail GrowError.unknown_pulse_population(index, pulse.from)
-    to = numbers.get(pulse.to) else fail GrowError.unknown_pulse_population(index, pulse.to)
-    if not pulse.date.is_finite() { fail GrowError.bad_pulse_date(index) }
-    if not is_share(pulse.share) { fail GrowError.bad_pulse_share(index) }
-    if pulse.date < world.populations[from].first_date() {
-      fail GrowError.early_pulse(index, pulse.from)
-    }
-
-    if pulse.date < world.populations[to].first_date() {
-      fail GrowError.early_pulse(index, pulse.to)
-    }
-
+    (from, to) = checks.check_pulse(world, pulse, index, numbers)
     planned.push(PlannedPulse { from, to, date: pulse.date, share: pulse.share })
   }
 
@@ -166,79 +145,9 @@ fn planned_tips(world: World, samples: [Sample], numbers: Map<Text, Size>) -> Li
 
   var tips = List<Tip>()
   for sample in samples {
-    if not sample.date.is_finite() { fail GrowError.bad_sample_date(sample.name) }
-    population = number_of(sample.population, numbers)
-    if sample.date < world.populations[population].first_date() {
-      fail GrowError.early_sample(sample.name, sample.population)
-    }
-
+    population = checks.check_sample(world, sample, numbers)
     tips.push(Tip { date: sample.date, population })
   }
 
   tips
-}
-
-fn check_migration(migration: Migration, index: Size) {
-  if not (migration.rate == 0.0 or is_positive(migration.rate)) {
-    fail GrowError.bad_migration_rate(migration.from, migration.to)
-  }
-
-  for bound in [migration.start, migration.end] {
-    if bound is some(date) and not date.is_finite() { fail GrowError.bad_migration_date(index) }
-  }
-
-  if migration.start is some(start) and migration.end is some(end) and end < start {
-    fail GrowError.backward_migration(index)
-  }
-}
-
-fn check_population(population: Population) {
-  claim succeeds == population.is_valid()
-
-  if not is_positive(population.size) { fail GrowError.bad_size(population.name) }
-  if population.founding is some(founding) and not founding.date.is_finite() {
-    fail GrowError.bad_founding_date(population.name)
-  }
-
-  var previous_date = -F64.infinity()
-  for index, resize in population.resizes {
-    if not is_positive(resize.size) { fail GrowError.bad_size(population.name) }
-    start = resize.start()
-    if not (previous_date <= start <= resize.date and (resize.date - start).is_finite()) {
-      fail GrowError.bad_resize(population.name, index)
-    }
-
-    if start < population.first_date() { fail GrowError.early_resize(population.name, index) }
-    previous_date = resize.date
-  }
-}
-
-fn population_numbers(world: World) -> Map<Text, Size> {
-  claim succeeds == world.has_different_names()
-  claim if succeeds { has_numbers(world, result) }
-  claim if fails error {
-    error is :duplicate_population(name) and world.repeats_name(name)
-  }
-
-  var numbers = Map<Text, Size>()
-  for number, population in world.populations {
-    if numbers.has(population.name) { fail GrowError.duplicate_population(population.name) }
-    numbers[population.name] = number
-  }
-
-  numbers
-}
-
-fn number_of(name: Str, numbers: Map<Text, Size>) -> Size {
-  numbers.get(name) else fail GrowError.unknown_population(name)
-}
-
-fn is_positive(number: F64) -> Bool { number > 0.0 and number.is_finite() }
-
-fn is_share(number: F64) -> Bool { 0.0 <= number <= 1.0 }
-
-// Whether the map has each population's number under its name, and nothing else.
-spec fn has_numbers(world: World, numbers: Map<Text, Size>) -> Bool {
-  (every name, number in numbers { world.is_named(number, name) })
-    and every number, population in world.populations { numbers.get(population.name) == number }
 }
