@@ -1,8 +1,8 @@
 // The things that happen on dates that are known beforehand.
 
 import ./instants { Instant, Step }
+import ./plan { Plan, RouteId }
 import ./sizes { Period }
-import ./world { Plan, RouteId }
 
 pub data Appointment { date: F64, event: Event }
 

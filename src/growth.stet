@@ -5,11 +5,12 @@ part proofs/growth
 
 import random { Rng }
 import ./appointments { Appointment, is_schedule, schedule }
+import ./plan { Plan, Route, RouteId }
 import ./sizes { Period }
 import ./tree { Cause, Forest, Move, Tree, count_moves }
 import ./waits
 import ./weights { Weights }
-import ./world { GrowError, Plan, Route, RouteId }
+import ./world { GrowError }
 
 pub fn grow(plan: Plan, take names: List<Text>, edit rng: Rng, max_moves: Size?) -> Tree {
   proved require plan.is_valid()

@@ -1,6 +1,10 @@
 // The input once it has been checked, in the form that the search and the simulation follow.
 
-part of world
+part trails
+
+import ./instants { Instant, Stop, Trail }
+import ./sizes { Period }
+import ./tree { Move, Node, Tip }
 
 // A way for a lineage to leave a population, going back in time. It runs between its two dates.
 pub data Route { from: Size, rate: F64, start: F64 = -F64.infinity(), end: F64 = F64.infinity() }
@@ -37,75 +41,6 @@ pub fn Plan.route(self, id: RouteId) -> Route { @routes[id.to][id.slot] }
 pub fn Plan.sources(self, population: Size) -> [PlannedSource] {
   founding = @foundings[population] else panic("only a founded population has sources")
   founding.sources
-}
-
-pub fn Plan.find_separated(self) -> (Size, Size)? {
-  proved require @is_valid()
-
-  claim if result is none { not @can_strand() }
-  claim if result is some((a, b)) {
-    a < @routes.size and b < @routes.size and (@can_strand_in(a, b) or @can_strand_in(b, a))
-  }
-
-  claim if result is some((a, b)) {
-    meeting.is_dead_end(@links(), a) and meeting.is_dead_end(@links(), b)
-  }
-
-  // A lone sample has nobody to meet.
-  if @tips.size < 2 { return none }
-  (first, others) = @starts()
-  meeting.find_separated(@links(), first, others)
-}
-
-// Where the first sample's lineage can be once only the links are left, and where the others' can.
-fn Plan.starts(self) -> (List<Size>, List<Size>) {
-  proved require @is_valid()
-
-  claim @has_starts(Among { first: 0, end: 1 }, result.0)
-  claim @has_starts(Among { first: 1, end: @tips.size }, result.1)
-
-  (first, others) = (Among { first: 0, end: 1 }, Among { first: 1, end: @tips.size })
-  if not @is_dated() { return (@sampled(first), @sampled(others)) }
-
-  proof links_lead_on(self, first)
-  proof links_lead_on(self, others)
-  appointments = schedule(self)
-  (
-    reach.distant_places(self, appointments, first),
-    reach.distant_places(self, appointments, others),
-  )
-}
-
-fn Plan.sampled(self, among: Among) -> List<Size> {
-  proved require @is_valid() and not @is_dated()
-
-  claim @has_starts(among, result)
-
-  populations = @tips[among.first..among.end].map(tip => tip.population)
-  proof undated_lineages_start_at_samples(self, among, populations)
-  populations
-}
-
-// Whether the ways between populations may change over time.
-fn Plan.is_dated(self) -> Bool {
-  not @pulses.is_empty()
-    or @foundings.any(founding => founding is not none)
-    or @routes.any(routes => routes.any(route => route.start.is_finite() or route.end.is_finite()))
-}
-
-// The sources of the routes that run in the distant past, before every date.
-pub fn Plan.links(self) -> List<List<Size>> {
-  claim result.size == @routes.size
-  claim every to, sources in result {
-    every from: Size { sources.has(from) == @has_route(from, to, -F64.infinity()) }
-  }
-
-  claim if @is_valid() { meeting.is_graph(result) }
-  claim never panics
-
-  @routes.map(routes => routes.filter_map(route => {
-    if route.runs_just_before(-F64.infinity()) { route.from } else { none }
-  }))
 }
 
 // Whether the nodes begin with the plan's samples, are in populations that exist, and have moved

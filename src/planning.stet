@@ -5,12 +5,11 @@ part agreement, proofs/planning
 import ./checks { has_numbers }
 import ./instants { Instant, Stop, Trail, distant_past }
 import ./meeting
+import ./plan { Among, Plan, PlannedFounding, PlannedPulse, PlannedSource, Route }
+import ./separation
 import ./sizes
 import ./tree { Tip }
-import ./world {
-  Among, Founding, GrowError, Migration, Plan, PlannedFounding, PlannedPulse, PlannedSource,
-  Population, Route, Sample, World,
-}
+import ./world { GrowError, Migration, Population, Sample, World }
 
 pub fn make_plan(world: World, samples: [Sample]) -> Plan {
   claim if succeeds { is_plan_for(result, world, samples) and result.is_valid() }
@@ -22,7 +21,7 @@ pub fn make_plan(world: World, samples: [Sample]) -> Plan {
 
   plan = checked_plan(world, samples)
   proof search_judges_world(world, samples, plan)
-  if plan.find_separated() is some((a, b)) {
+  if separation.find_separated(plan) is some((a, b)) {
     fail GrowError.never_meet(world.populations[min(a, b)].name, world.populations[max(a, b)].name)
   }
 

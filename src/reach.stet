@@ -7,7 +7,7 @@ part proofs/reach
 
 import ./appointments { Appointment, has_opening, has_step, is_schedule }
 import ./instants { Instant, distant_past }
-import ./world { Among, Plan, PlannedPulse, RouteId }
+import ./plan as plans { Among, Plan, PlannedPulse, RouteId }
 
 // Returns the populations that these samples can be traced to, in the distant past.
 pub fn distant_places(plan: Plan, appointments: [Appointment], among: Among) -> List<Size> {

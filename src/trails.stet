@@ -1,27 +1,7 @@
 // Where a plan lets lineages be traced. Only claims use this. It mirrors stranding.stet, which
 // describes each of these in the caller's terms.
 
-part of world
-
-// Whether the first sample's lineage can be left in `a`, and another's apart from it in `b`.
-pub spec fn Plan.can_strand_in(self, a: Int, b: Int) -> Bool {
-  @reaches(Among { first: 0, end: 1 }, a, distant_past())
-    and @reaches(Among { first: 1, end: @tips.size }, b, distant_past())
-    and not meeting.can_meet(@links(), a, b)
-}
-
-pub spec fn Plan.can_strand(self) -> Bool {
-  @tips.size >= 2 and any a in 0..@routes.size {
-    any b in 0..@routes.size {
-      @is_reached_by_any(a) and @is_reached_by_any(b) and not meeting.can_meet(@links(), a, b)
-    }
-  }
-}
-
-pub spec fn Plan.is_reached_by_any(self, population: Int) -> Bool {
-  @reaches(Among { first: 0, end: 1 }, population, distant_past())
-    or @reaches(Among { first: 1, end: @tips.size }, population, distant_past())
-}
+part of plan
 
 pub spec fn Plan.reaches(self, among: Among, population: Int, at: Instant) -> Bool {
   opaque
@@ -224,74 +204,4 @@ proof fn trail_stays_in_group(
   }
 
   prove group[last.population]
-}
-
-// Whether the links lead from these starts to just where the lineages can be in the distant past.
-pub spec fn Plan.has_starts(self, among: Among, starts: [Size]) -> Bool {
-  every p in 0..@routes.size {
-    meeting.is_reached(@links(), starts, p) == @reaches(among, p, distant_past())
-  }
-}
-
-// Lineages in the distant past can still follow the links.
-proof fn links_lead_on(plan: Plan, among: Among) {
-  require plan.is_valid()
-
-  claim every a in 0..plan.routes.size {
-    every b in 0..plan.routes.size {
-      if plan.reaches(among, a, distant_past()) and meeting.leads_to(plan.links(), a, b) {
-        plan.reaches(among, b, distant_past())
-      }
-    }
-  }
-
-  group = range_list(0, plan.routes.size).map(p => plan.reaches(among, p, distant_past()))
-  hop_is_reached(plan, among, distant_past(), distant_past())
-  prove every to, sources in plan.links() {
-    every from in sources { plan.can_hop(to, distant_past(), from, distant_past()) }
-  }
-
-  prove meeting.is_closed(plan.links(), group)
-}
-
-proof fn undated_lineages_start_at_samples(plan: Plan, among: Among, starts: [Size]) {
-  require plan.is_valid(), not plan.is_dated(), among.first <= among.end <= plan.tips.size
-  require every p in 0..plan.routes.size {
-    starts.has(p) == any i in among.first..among.end { plan.tips[i].population == p }
-  }
-
-  claim plan.has_starts(among, starts)
-
-  prove every i in among.first..among.end {
-    plan.reaches(among, plan.tips[i].population, distant_past())
-  } by {
-    taken = Instant { date: plan.tips[i].date, step: :sample(i) }
-    sample_is_reached(plan, among, plan.tips[i].population, taken)
-    hop_is_reached(plan, among, taken, distant_past())
-  }
-
-  links_lead_on(plan, among)
-  group = range_list(0, plan.routes.size).map(p => meeting.is_reached(plan.links(), starts, p))
-  future = Instant { date: F64.infinity(), step: :migration }
-  prove every from in 0..group.size {
-    every to in 0..group.size {
-      every at: Instant {
-        if plan.can_move(from, to, at) { plan.links()[to].has(from) }
-      }
-    }
-  }
-
-  prove meeting.is_closed(plan.links(), group)
-  prove every p in 0..group.size {
-    if starts.has(p) { group[p] }
-  }
-
-  nothing_is_reached_yet(plan, among, future)
-  sealed_group_holds_all(plan, among, group, future, distant_past())
-
-  prove every start in starts {
-    if start < group.size { plan.reaches(among, start, distant_past()) }
-  } by {
-    prove starts.has(start)
-  }
 }

@@ -1,14 +1,11 @@
 // What the caller describes. Dates count forward in any one unit, such as years, and every rate is
 // per that unit.
 
-part errors, moves, plan, stranding, trails, validity
+part errors, moves, stranding, validity
 
-import ./appointments { schedule }
 import ./instants { Instant, Stop, Trail, distant_past }
-import ./meeting
-import ./reach
-import ./sizes { Period, Resize }
-import ./tree { Move, Node, Tip }
+import ./sizes { Resize }
+import ./tree { Move }
 
 pub data World {
   populations: List<Population>,

@@ -19,15 +19,15 @@ proof fn search_judges_world(world: World, samples: [Sample], plan: Plan) {
 
   claim every a in 0..plan.routes.size {
     every b in 0..plan.routes.size {
-      if plan.can_strand_in(a, b) {
+      if separation.can_strand_in(plan, a, b) {
         world.can_strand_in(samples, a, b) and world.can_strand_in(samples, b, a)
       }
     }
   }
 
-  claim if world.can_strand(samples) { plan.can_strand() }
+  claim if world.can_strand(samples) { separation.can_strand(plan) }
   claim every a in 0..plan.routes.size {
-    meeting.is_dead_end(plan.links(), a) == world.is_dead_end(a)
+    meeting.is_dead_end(separation.distant_links(plan), a) == world.is_dead_end(a)
   }
 
   plan_moves_as_world(world, samples, plan)
@@ -37,12 +37,12 @@ proof fn search_judges_world(world: World, samples: [Sample], plan: Plan) {
     }
   }
 
-  links_give_paths(world, plan.links())
+  links_give_paths(world, separation.distant_links(plan))
   plan_reaches_as_world(world, samples, plan, Among { first: 0, end: 1 })
   plan_reaches_as_world(world, samples, plan, Among { first: 1, end: plan.tips.size })
   prove every a in 0..plan.routes.size {
     every i in 0..samples.size {
-      if world.is_reached(samples, i, a) { plan.is_reached_by_any(a) }
+      if world.is_reached(samples, i, a) { separation.is_reached_by_any(plan, a) }
     }
   }
 }

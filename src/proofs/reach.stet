@@ -196,7 +196,7 @@ proof fn search_begins(plan: Plan, appointments: [Appointment], among: Among) {
     event_has_appointment(plan, appointments, Instant { date: tip.date, step: :sample(sample) })
   }
 
-  world.nothing_is_reached_yet(plan, among, start_of_next(appointments, 0))
+  plans.nothing_is_reached_yet(plan, among, start_of_next(appointments, 0))
 }
 
 proof fn event_has_appointment(plan: Plan, appointments: [Appointment], at: Instant) {
@@ -257,12 +257,12 @@ proof fn step_is_exact(
   prove every p in 0..before.size {
     if after[p] { plan.reaches(among, p, next) }
   } by {
-    world.sample_is_reached(plan, among, p, next)
-    world.hop_is_reached(plan, among, now, next)
+    plans.sample_is_reached(plan, among, p, next)
+    plans.hop_is_reached(plan, among, now, next)
   }
 
   either = range_list(0, before.size).map(p => before[p] or after[p])
-  world.sealed_group_holds_all(plan, among, either, now, next)
+  plans.sealed_group_holds_all(plan, among, either, now, next)
 }
 
 proof fn time_passes(
@@ -338,16 +338,16 @@ proof fn migration_is_exact(
   just_before = Instant { date, step: :migration }
   group = range_list(0, before.size).map(p => plan.reaches(among, p, just_before))
 
-  prove is_within(before, group) by { world.hop_is_reached(plan, among, now, just_before) }
+  prove is_within(before, group) by { plans.hop_is_reached(plan, among, now, just_before) }
 
   prove is_closed(group, plan, date) by {
-    world.hop_is_reached(plan, among, just_before, just_before)
+    plans.hop_is_reached(plan, among, just_before, just_before)
   }
 
   prove every p in 0..before.size {
     if after[p] { plan.reaches(among, p, next) }
   } by {
-    world.hop_is_reached(plan, among, just_before, next)
+    plans.hop_is_reached(plan, among, just_before, next)
   }
 
   // They can get no further, since no other route opens on the way.
@@ -361,5 +361,5 @@ proof fn migration_is_exact(
     }
   }
 
-  world.sealed_group_holds_all(plan, among, after, now, next)
+  plans.sealed_group_holds_all(plan, among, after, now, next)
 }
