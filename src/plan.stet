@@ -23,9 +23,6 @@ pub data PlannedSource { population: Size, share: F64 }
 
 pub data PlannedPulse { from: Size, to: Size, date: F64, share: F64 }
 
-// The samples with the numbers `first..end`.
-pub data Among { first: Size, end: Size }
-
 // The checked input, with a number in place of each population's name.
 pub data Plan {
   tips: List<Tip>,
@@ -35,6 +32,15 @@ pub data Plan {
   pulses: List<PlannedPulse>,
   generation: F64,
 }
+
+// The samples with the numbers `first..end`.
+pub data Among { first: Size, end: Size }
+
+// One lineage can't be left apart from itself, so the search for stranded ones follows two groups.
+// These two are enough: unless all are sure to meet, some lineage may miss the first sample's.
+pub const first_sample = Among { first: 0, end: 1 }
+
+pub fn Plan.other_samples(self) -> Among { Among { first: 1, end: @tips.size } }
 
 pub fn Plan.route(self, id: RouteId) -> Route { @routes[id.to][id.slot] }
 

@@ -6,7 +6,7 @@ part proofs/separation
 import ./appointments { schedule }
 import ./instants { Instant, distant_past }
 import ./meeting
-import ./plan as plans { Among, Plan }
+import ./plan as plans { Among, Plan, first_sample }
 import ./reach
 
 // Returns two populations in which two lineages could be left apart for good, if there are any.
@@ -34,19 +34,23 @@ pub fn find_separated(plan: Plan) -> (Size, Size)? {
 fn distant_starts(plan: Plan) -> (List<Size>, List<Size>) {
   proved require plan.is_valid()
 
-  claim has_starts(plan, Among { first: 0, end: 1 }, result.0)
-  claim has_starts(plan, Among { first: 1, end: plan.tips.size }, result.1)
+  claim has_starts(plan, first_sample, result.0)
+  claim has_starts(plan, plan.other_samples(), result.1)
 
-  (first, others) = (Among { first: 0, end: 1 }, Among { first: 1, end: plan.tips.size })
+  others = plan.other_samples()
+
+  // Without dates, lineages only ever follow the links, so they can start where they were sampled
+  // and the search is saved. Searching would refuse the same worlds, but could name another pair:
+  // the pair depends on the starts' order, which is the samples' here and the world's below.
   if not is_dated(plan) {
-    return (sampled_populations(plan, first), sampled_populations(plan, others))
+    return (sampled_populations(plan, first_sample), sampled_populations(plan, others))
   }
 
-  proof links_lead_on(plan, first)
+  proof links_lead_on(plan, first_sample)
   proof links_lead_on(plan, others)
   appointments = schedule(plan)
   (
-    reach.distant_places(plan, appointments, first),
+    reach.distant_places(plan, appointments, first_sample),
     reach.distant_places(plan, appointments, others),
   )
 }
@@ -89,8 +93,8 @@ pub fn distant_links(plan: Plan) -> List<List<Size>> {
 
 // Whether the first sample's lineage can be left in `a`, and another's apart from it in `b`.
 pub spec fn can_strand_in(plan: Plan, a: Int, b: Int) -> Bool {
-  plan.reaches(Among { first: 0, end: 1 }, a, distant_past())
-    and plan.reaches(Among { first: 1, end: plan.tips.size }, b, distant_past())
+  plan.reaches(first_sample, a, distant_past())
+    and plan.reaches(plan.other_samples(), b, distant_past())
     and not meeting.can_meet(distant_links(plan), a, b)
 }
 
@@ -105,6 +109,6 @@ pub spec fn can_strand(plan: Plan) -> Bool {
 }
 
 pub spec fn is_reached_by_any(plan: Plan, population: Int) -> Bool {
-  plan.reaches(Among { first: 0, end: 1 }, population, distant_past())
-    or plan.reaches(Among { first: 1, end: plan.tips.size }, population, distant_past())
+  plan.reaches(first_sample, population, distant_past())
+    or plan.reaches(plan.other_samples(), population, distant_past())
 }

@@ -38,8 +38,8 @@ proof fn search_judges_world(world: World, samples: [Sample], plan: Plan) {
   }
 
   links_give_paths(world, separation.distant_links(plan))
-  plan_reaches_as_world(world, samples, plan, Among { first: 0, end: 1 })
-  plan_reaches_as_world(world, samples, plan, Among { first: 1, end: plan.tips.size })
+  plan_reaches_as_world(world, samples, plan, first_sample)
+  plan_reaches_as_world(world, samples, plan, plan.other_samples())
   prove every a in 0..plan.routes.size {
     every i in 0..samples.size {
       if world.is_reached(samples, i, a) { separation.is_reached_by_any(plan, a) }
