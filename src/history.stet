@@ -1,6 +1,6 @@
 // Passes changes forward down a tree, and keeps every node's sequence.
 
-part proofs/history, symbols
+part proofs/history, proofs/symbols, symbols
 
 import random { Rng }
 import ./tree { Cut, CutError, Tree, cut_with_origins }
@@ -354,18 +354,4 @@ spec fn are_changed_above<Symbol: Owned>(
 ) -> Bool {
   above.size == tree.nodes.size
     and every node in 0..above.size { above[node] == nearest_changed(tree, changes, node) }
-}
-
-proof fn applies_in_parts<Symbol: Owned + Copy + Equal>(
-  sequence: [Symbol],
-  first: [Change<Symbol>],
-  second: [Change<Symbol>],
-) {
-  spec middle = applied(sequence, first)
-
-  claim identical(applied(sequence, first + second), applied(middle, second))
-  claim can_apply(sequence, first + second)
-    == (can_apply(sequence, first) and can_apply(middle, second))
-
-  if not second.is_empty() { applies_in_parts(sequence, first, second[..second.size - 1]) }
 }

@@ -4,6 +4,8 @@
 // Lineages are sure to meet exactly when any two populations that they can get to have a source in
 // common. Otherwise there's some chance that they end up apart for ever.
 
+part proofs/meeting
+
 // Returns two populations in which two lineages could be left apart for good. One sample's lineage
 // starts in any one of `first`, and the others' start among `others`.
 pub fn find_separated(links: [List<Size>], first: [Size], others: [Size]) -> (Size, Size)? {
@@ -195,72 +197,5 @@ pub spec fn can_meet(links: [List<Size>], a: Int, b: Int) -> Bool {
 pub spec fn is_dead_end(links: [List<Size>], a: Int) -> Bool {
   every place in 0..links.size {
     if leads_to(links, a, place) { leads_to(links, place, a) }
-  }
-}
-
-spec fn are_opposite(links: [List<Size>], back_links: [List<Size>]) -> Bool {
-  links.size == back_links.size and every a in 0..links.size {
-    every b in 0..links.size { links[a].has(b) == back_links[b].has(a) }
-  }
-}
-
-proof fn paths_join(links: [List<Size>]) {
-  claim every a in 0..links.size {
-    every b in 0..links.size {
-      every c in 0..links.size {
-        if leads_to(links, a, b) and leads_to(links, b, c) { leads_to(links, a, c) }
-      }
-    }
-  }
-}
-
-// What `find_dead_end` returns is a dead end, if it's given all that some starts lead to.
-proof fn is_last_stop(
-  links: [List<Size>],
-  back_links: [List<Size>],
-  starts: [Size],
-  visited: [Size],
-  found: Size,
-) {
-  require is_graph(links), is_graph(back_links), are_opposite(links, back_links)
-  require visited.has(found), every p: Size { visited.has(p) == is_reached(links, starts, p) }
-  require every other in visited {
-    if leads_to(back_links, other, found) { leads_to(back_links, found, other) }
-  }
-
-  claim is_dead_end(links, found)
-
-  reversal_keeps_paths(links, back_links)
-}
-
-proof fn reversal_keeps_paths(links: [List<Size>], back_links: [List<Size>]) {
-  require is_graph(links), is_graph(back_links), are_opposite(links, back_links)
-
-  claim every a in 0..links.size {
-    every b in 0..links.size { leads_to(links, a, b) == leads_to(back_links, b, a) }
-  }
-
-  prove every a in 0..links.size {
-    every b in 0..links.size { leads_to(links, a, b) == leads_to(back_links, b, a) }
-  } by {
-    // One call for each direction.
-    path_reverses(links, back_links, a, b)
-    path_reverses(back_links, links, b, a)
-  }
-}
-
-proof fn path_reverses(links: [List<Size>], back_links: [List<Size>], a: Int, b: Int) {
-  require is_graph(links), is_graph(back_links), are_opposite(links, back_links)
-
-  claim if leads_to(links, a, b) { leads_to(back_links, b, a) }
-
-  if not leads_to(links, a, b) { return }
-  prove every group: List<Bool> {
-    if is_closed(back_links, group) and group[b] { group[a] }
-  } by {
-    // If there's no way into a group, then there's no way out of the rest.
-    rest = group.map(is_in => not is_in)
-    prove is_closed(links, rest)
-    prove if rest[a] { rest[b] }
   }
 }

@@ -1,6 +1,6 @@
 // The input once it has been checked, in the form that the search and the simulation follow.
 
-part trails
+part proofs/trails, trails
 
 import ./instants { Instant, Stop, Trail }
 import ./sizes { Period }

@@ -1,4 +1,4 @@
-// Which symbols a history can hold. Only claims and proofs use this.
+// Which symbols a history can hold. Only claims use this.
 
 part of history
 
@@ -11,57 +11,4 @@ pub spec fn History.has_only_at(self, node: Int, symbols: [Symbol]) -> Bool {
   0 <= node < @tree.nodes.size
     and (every symbol in @sequences[node] { symbols.has(symbol) })
     and every change in @changes[node] { symbols.has(change.from) and symbols.has(change.to) }
-}
-
-// Whether the original's symbols, and each change's new one, are among these.
-internal spec fn History.brings_in_only(self, symbols: [Symbol]) -> Bool {
-  (every symbol in @sequences[@tree.root()] { symbols.has(symbol) }) and every changes in @changes {
-    every change in changes { symbols.has(change.to) }
-  }
-}
-
-// A symbol can only get into a history through the original, or as the new symbol of a change.
-pub proof fn symbols_come_from_changes<Symbol: Owned + Copy + Equal>(
-  history: History<Symbol>,
-  symbols: [Symbol],
-) {
-  require history.brings_in_only(symbols)
-
-  claim history.has_only(symbols)
-
-  prove every node in 0..history.tree.nodes.size { history.has_only_at(node, symbols) } by {
-    node_keeps_to(history, node, symbols)
-  }
-}
-
-proof fn node_keeps_to<Symbol: Owned + Copy + Equal>(
-  history: History<Symbol>,
-  node: Int,
-  symbols: [Symbol],
-) {
-  require 0 <= node < history.tree.nodes.size, history.brings_in_only(symbols)
-  decreases history.tree.nodes.size - node
-
-  claim history.has_only_at(node, symbols)
-
-  parent = history.tree.nodes[node].parent else return
-  node_keeps_to(history, parent, symbols)
-  changes_keep_to(history.sequences[parent], history.changes[node], symbols)
-}
-
-proof fn changes_keep_to<Symbol: Owned + Copy + Equal>(
-  sequence: [Symbol],
-  changes: [Change<Symbol>],
-  symbols: [Symbol],
-) {
-  require can_apply(sequence, changes)
-  require every symbol in sequence { symbols.has(symbol) }
-  require every change in changes { symbols.has(change.to) }
-
-  claim every symbol in applied(sequence, changes) { symbols.has(symbol) }
-  claim every change in changes { symbols.has(change.from) }
-
-  if not changes.is_empty() {
-    changes_keep_to(sequence, changes[..changes.size - 1], symbols)
-  }
 }
