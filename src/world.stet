@@ -1,7 +1,7 @@
 // What the caller describes. Dates count forward in any one unit, such as years, and every rate is
 // per that unit.
 
-part errors, moves, stranding, validity
+part grow_errors, moves, stranding, validity
 
 import ./instants { Instant, Stop, Trail, distant_past }
 import ./sizes { Resize }
