@@ -9,6 +9,10 @@ pub spec type Step = migration | founding(Int) | pulse(Int) | sample(Int)
 // An instant that's before every date.
 pub spec fn distant_past() -> Instant { Instant { date: -F64.infinity(), step: :migration } }
 
+// An instant that's after all that happens on this date. Samples come last, and the lower a
+// sample's position the later its turn, so this takes the position before the first.
+pub spec fn end_of(date: F64) -> Instant { Instant { date, step: :sample(-1) } }
+
 pub spec fn Instant.is_before(self, other: Instant) -> Bool {
   @date < other.date or (@date == other.date and @step.is_before(other.step))
 }
@@ -40,11 +44,11 @@ pub spec fn Step.turn(self) -> Int {
   }
 }
 
-// Where a lineage is at some instants, latest first.
-pub spec data Trail { stops: List<Stop> }
+// Where a lineage might be at some instants, latest first.
+pub spec data Itinerary { stops: List<Stop> }
 
 pub spec data Stop { population: Int, at: Instant }
 
-pub spec fn Trail.ends_in(self, population: Int, at: Instant) -> Bool {
+pub spec fn Itinerary.ends_in(self, population: Int, at: Instant) -> Bool {
   @stops.size >= 1 and identical(@stops[@stops.size - 1], Stop { population, at })
 }

@@ -1,4 +1,5 @@
-// Decides, before anything is simulated, whether the samples' lineages are sure to meet.
+// Decides whether lineages are sure to meet in the distant past, before every date, where the same
+// migrations run for ever. separation.stet says where they start out from.
 //
 // Throughout, `links[p]` lists the populations that a lineage in p can be traced to in one move.
 // Lineages are sure to meet exactly when any two populations that they can get to have a source in
@@ -38,27 +39,28 @@ pub fn find_separated(links: [List<Size>], first: [Size], others: [Size]) -> (Si
     visited.has(p) == (is_reached(links, first, p) or is_reached(links, others, p))
   }
 
+  // Take any dead end that a lineage can get to. They're sure to meet unless one could miss it.
   back_links = reversed(links)
-  hub = find_dead_end(back_links, visited)
-  proof is_last_stop(links, back_links, first + others, visited, hub)
+  near_end = find_dead_end(back_links, visited)
+  proof is_last_stop(links, back_links, first + others, visited, near_end)
 
-  var leads_to_hub = List.filled(links.size, false)
-  _ = spread(back_links, [hub], edit leads_to_hub)
+  var gets_to_near_end = List.filled(links.size, false)
+  _ = spread(back_links, [near_end], edit gets_to_near_end)
   proof reversal_keeps_paths(links, back_links)
-  prove every p in 0..links.size { leads_to_hub[p] == leads_to(links, p, hub) }
+  prove every p in 0..links.size { gets_to_near_end[p] == has_path(links, p, near_end) }
 
-  // The stray has to be another lineage than the one that gets to the hub.
-  preferred = if first.any(start => leads_to_hub[start]) { others } else { first }
-  stray = try (preferred.first_where(start => not leads_to_hub[start])
-    else visited.first_where(population => not leads_to_hub[population]))
+  // The stray has to be another lineage than the one that gets to the near end.
+  preferred = if first.any(start => gets_to_near_end[start]) { others } else { first }
+  stray = try (preferred.first_where(start => not gets_to_near_end[start])
+    else visited.first_where(population => not gets_to_near_end[population]))
   onward = reached_from(links, [stray])
   far_end = find_dead_end(back_links, onward)
   proof is_last_stop(links, back_links, [stray], onward, far_end)
-  prove leads_to(links, stray, far_end) and not leads_to(links, stray, hub)
-  prove (is_reached(links, first, hub) and is_reached(links, others, stray))
-    or (is_reached(links, first, stray) and is_reached(links, others, hub))
+  prove has_path(links, stray, far_end) and not has_path(links, stray, near_end)
+  prove (is_reached(links, first, near_end) and is_reached(links, others, stray))
+    or (is_reached(links, first, stray) and is_reached(links, others, near_end))
   proof paths_join(links)
-  (hub, far_end)
+  (near_end, far_end)
 }
 
 fn reached_from(links: [List<Size>], starts: [Size]) -> List<Size> {
@@ -77,7 +79,7 @@ fn find_dead_end(back_links: [List<Size>], visited: [Size]) -> Size {
 
   claim visited.has(result)
   claim every other in visited {
-    if leads_to(back_links, other, result) { leads_to(back_links, result, other) }
+    if has_path(back_links, other, result) { has_path(back_links, result, other) }
   }
 
   // Each candidate rules out all that lead to it, so the last one leads to no earlier one.
@@ -85,8 +87,8 @@ fn find_dead_end(back_links: [List<Size>], visited: [Size]) -> Size {
   for at, population in visited {
     invariant every done in visited[..at] { is_ruled_out[done] }
     invariant every other in 0..back_links.size {
-      if is_ruled_out[other] and leads_to(back_links, other, dead_end) {
-        leads_to(back_links, dead_end, other)
+      if is_ruled_out[other] and has_path(back_links, other, dead_end) {
+        has_path(back_links, dead_end, other)
       }
     }
 
@@ -179,23 +181,23 @@ pub spec fn is_closed(links: [List<Size>], group: [Bool]) -> Bool {
 
 // Whether a lineage in `a` can be traced to `b`, by any number of moves. That's so exactly when no
 // group without a way out holds `a` and leaves out `b`.
-pub spec fn leads_to(links: [List<Size>], a: Int, b: Int) -> Bool {
+pub spec fn has_path(links: [List<Size>], a: Int, b: Int) -> Bool {
   0 <= a < links.size and 0 <= b < links.size and every group: List<Bool> {
     if is_closed(links, group) and group[a] { group[b] }
   }
 }
 
 pub spec fn is_reached(links: [List<Size>], starts: [Size], population: Int) -> Bool {
-  any start in starts { leads_to(links, start, population) }
+  any start in starts { has_path(links, start, population) }
 }
 
 pub spec fn can_meet(links: [List<Size>], a: Int, b: Int) -> Bool {
-  any place in 0..links.size { leads_to(links, a, place) and leads_to(links, b, place) }
+  any place in 0..links.size { has_path(links, a, place) and has_path(links, b, place) }
 }
 
 // Whether a lineage can get back to this population from wherever it's traced to.
 pub spec fn is_dead_end(links: [List<Size>], a: Int) -> Bool {
   every place in 0..links.size {
-    if leads_to(links, a, place) { leads_to(links, place, a) }
+    if has_path(links, a, place) { has_path(links, place, a) }
   }
 }

@@ -73,6 +73,6 @@ fn expect_plain_verdict(links: [List<Size>], leads: [List<Bool>], first: [Size],
       expect places.all(place => leads[place][end] or not leads[end][place])
     }
   } else {
-    expect places.any(hub => (by_first + by_others).all(place => leads[place][hub]))
+    expect places.any(common => (by_first + by_others).all(place => leads[place][common]))
   }
 }

@@ -1,14 +1,16 @@
 // The input once it has been checked, in the form that the search and the simulation follow.
 
-part proofs/trails, trails
+part itineraries, proofs/itineraries
 
-import ./instants { Instant, Stop, Trail }
+import ./instants { Instant, Itinerary, Stop }
 import ./sizes { Period }
 import ./tree { Move, Node, Tip }
 
 // A way for a lineage to leave a population, going back in time. It runs between its two dates.
 pub data Route { from: Size, rate: F64, start: F64 = -F64.infinity(), end: F64 = F64.infinity() }
 
+// A date of minus infinity stands for the distant past. No start is less than that, so a route that
+// has always run needs a test of its own.
 pub fn Route.runs_just_before(self, date: F64) -> Bool {
   (@start < date or @start == -F64.infinity()) and date <= @end
 }

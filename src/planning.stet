@@ -3,7 +3,7 @@
 part agreement, proofs/planning
 
 import ./checks { has_numbers }
-import ./instants { Instant, Stop, Trail, distant_past }
+import ./instants { Instant, Itinerary, Stop, distant_past }
 import ./meeting
 import ./plan { Among, Plan, PlannedFounding, PlannedPulse, PlannedSource, Route, first_sample }
 import ./separation

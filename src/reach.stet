@@ -6,7 +6,7 @@
 part proofs/reach
 
 import ./appointments { Appointment, has_opening, has_step, is_schedule }
-import ./instants { Instant, distant_past }
+import ./instants { Instant, distant_past, end_of }
 import ./plan as plans { Among, Plan, PlannedPulse, RouteId }
 
 // Returns the populations that these samples can be traced to, in the distant past.
@@ -44,10 +44,15 @@ pub fn distant_places(plan: Plan, appointments: [Appointment], among: Among) -> 
 // Trying every route at every date would be quadratic. So once a route has been tried, it waits for
 // a change in the one population that could make it matter again, or is dropped if it has closed.
 // It only goes from `entrances` to `exits` and back when both its populations have been emptied.
+//
+// Those two are named as lineages are traced, backward in time, which is opposite to the way that
+// migrants go. So a route is an exit from its `to`, and an entrance to its `from`.
 type Reach {
   can_hold: List<Bool>,  // For each population, whether a lineage can be in it now.
-  exits: List<List<RouteId>>,  // For each population, routes that wait for a lineage to be there.
-  entrances: List<List<RouteId>>,  // For each population, routes that have led lineages there.
+  // For each population that can't hold a lineage, routes out of it, to try as soon as it can.
+  exits: List<List<RouteId>>,
+  // For each population, routes that have led lineages into it, to try again if it's emptied.
+  entrances: List<List<RouteId>>,
   emptied: List<Size>,  // The populations that have been emptied on this date.
   untried: List<RouteId>,
 }

@@ -40,8 +40,8 @@ fn distant_starts(plan: Plan) -> (List<Size>, List<Size>) {
   others = plan.other_samples()
 
   // Without dates, lineages only ever follow the links, so they can start where they were sampled
-  // and the search is saved. Searching would refuse the same worlds, but could name another pair:
-  // the pair depends on the starts' order, which is the samples' here and the world's below.
+  // and skip the search. Searching would refuse the same worlds, but could name another pair. That
+  // depends on the order of the starts, which is the samples' here and the world's below.
   if not is_dated(plan) {
     return (sampled_populations(plan, first_sample), sampled_populations(plan, others))
   }

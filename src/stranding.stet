@@ -41,13 +41,14 @@ pub spec fn World.is_dead_end(self, a: Int) -> Bool {
 
 // Whether a sample's lineage can be traced back past every date, to this population.
 pub spec fn World.is_reached(self, samples: [Sample], sample: Int, population: Int) -> Bool {
-  any trail: Trail {
-    @is_trail(samples, sample, trail.stops) and trail.ends_in(population, distant_past())
+  any itinerary: Itinerary {
+    @is_itinerary(samples, sample, itinerary.stops)
+      and itinerary.ends_in(population, distant_past())
   }
 }
 
 // Whether a sample's lineage has any chance of being traced through these stops.
-internal spec fn World.is_trail(self, samples: [Sample], sample: Int, stops: [Stop]) -> Bool {
+internal spec fn World.is_itinerary(self, samples: [Sample], sample: Int, stops: [Stop]) -> Bool {
   stops.size >= 1
     and stops[0].at.step == :sample(sample)
     and (samples.get(sample) is some(taken)

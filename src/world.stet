@@ -3,7 +3,7 @@
 
 part grow_errors, moves, stranding, validity
 
-import ./instants { Instant, Stop, Trail, distant_past }
+import ./instants { Instant, Itinerary, Stop, distant_past }
 import ./sizes { Resize }
 import ./tree { Move }
 

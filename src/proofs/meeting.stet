@@ -12,7 +12,7 @@ proof fn paths_join(links: [List<Size>]) {
   claim every a in 0..links.size {
     every b in 0..links.size {
       every c in 0..links.size {
-        if leads_to(links, a, b) and leads_to(links, b, c) { leads_to(links, a, c) }
+        if has_path(links, a, b) and has_path(links, b, c) { has_path(links, a, c) }
       }
     }
   }
@@ -29,7 +29,7 @@ proof fn is_last_stop(
   require is_graph(links), is_graph(back_links), are_opposite(links, back_links)
   require visited.has(found), every p: Size { visited.has(p) == is_reached(links, starts, p) }
   require every other in visited {
-    if leads_to(back_links, other, found) { leads_to(back_links, found, other) }
+    if has_path(back_links, other, found) { has_path(back_links, found, other) }
   }
 
   claim is_dead_end(links, found)
@@ -41,11 +41,11 @@ proof fn reversal_keeps_paths(links: [List<Size>], back_links: [List<Size>]) {
   require is_graph(links), is_graph(back_links), are_opposite(links, back_links)
 
   claim every a in 0..links.size {
-    every b in 0..links.size { leads_to(links, a, b) == leads_to(back_links, b, a) }
+    every b in 0..links.size { has_path(links, a, b) == has_path(back_links, b, a) }
   }
 
   prove every a in 0..links.size {
-    every b in 0..links.size { leads_to(links, a, b) == leads_to(back_links, b, a) }
+    every b in 0..links.size { has_path(links, a, b) == has_path(back_links, b, a) }
   } by {
     // One call for each direction.
     path_reverses(links, back_links, a, b)
@@ -56,9 +56,9 @@ proof fn reversal_keeps_paths(links: [List<Size>], back_links: [List<Size>]) {
 proof fn path_reverses(links: [List<Size>], back_links: [List<Size>], a: Int, b: Int) {
   require is_graph(links), is_graph(back_links), are_opposite(links, back_links)
 
-  claim if leads_to(links, a, b) { leads_to(back_links, b, a) }
+  claim if has_path(links, a, b) { has_path(back_links, b, a) }
 
-  if not leads_to(links, a, b) { return }
+  if not has_path(links, a, b) { return }
   prove every group: List<Bool> {
     if is_closed(back_links, group) and group[b] { group[a] }
   } by {

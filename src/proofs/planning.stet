@@ -88,11 +88,11 @@ proof fn plan_reaches_as_world(world: World, samples: [Sample], plan: Plan, amon
       == any i in among.first..among.end { world.is_reached(samples, i, p) }
   }
 
-  prove every trail: Trail {
-    plan.is_trail(among, trail.stops)
-      == any i in among.first..among.end { world.is_trail(samples, i, trail.stops) }
+  prove every itinerary: Itinerary {
+    plan.is_itinerary(among, itinerary.stops)
+      == any i in among.first..among.end { world.is_itinerary(samples, i, itinerary.stops) }
   } by {
-    plan_traces_as_world(world, samples, plan, among, trail.stops)
+    plan_traces_as_world(world, samples, plan, among, itinerary.stops)
   }
 }
 
@@ -105,8 +105,8 @@ proof fn plan_traces_as_world(
 ) {
   require world.is_valid_with(samples), is_plan_for(plan, world, samples)
 
-  claim plan.is_trail(among, stops)
-    == any i in among.first..among.end { world.is_trail(samples, i, stops) }
+  claim plan.is_itinerary(among, stops)
+    == any i in among.first..among.end { world.is_itinerary(samples, i, stops) }
 
   if stops.is_empty() or any stop in stops { not 0 <= stop.population < plan.routes.size } {
     return
@@ -139,7 +139,7 @@ proof fn links_give_paths(world: World, links: [List<Size>]) {
   require has_links(world, links)
 
   claim every a in 0..links.size {
-    every b in 0..links.size { meeting.leads_to(links, a, b) == world.leads_to(a, b) }
+    every b in 0..links.size { meeting.has_path(links, a, b) == world.leads_to(a, b) }
   }
 
   // Both kinds of path are defined by closed groups, and those are the same.

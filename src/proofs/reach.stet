@@ -11,7 +11,7 @@ spec fn is_exact(group: [Bool], plan: Plan, among: Among, at: Instant) -> Bool {
 // The instant at which tracing comes to the date of appointment `at`, with none of it traced yet.
 spec fn start_of_next(appointments: [Appointment], at: Int) -> Instant {
   next = appointments.get(at) else return distant_past()
-  Instant { date: next.date, step: :sample(-1) }
+  end_of(next.date)
 }
 
 spec fn after_keeping(appointment: Appointment, now: Instant) -> Instant {

@@ -15,7 +15,7 @@ proof fn links_lead_on(plan: Plan, among: Among) {
 
   claim every a in 0..plan.routes.size {
     every b in 0..plan.routes.size {
-      if plan.reaches(among, a, distant_past()) and meeting.leads_to(distant_links(plan), a, b) {
+      if plan.reaches(among, a, distant_past()) and meeting.has_path(distant_links(plan), a, b) {
         plan.reaches(among, b, distant_past())
       }
     }

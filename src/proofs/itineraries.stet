@@ -7,11 +7,17 @@ pub proof fn sample_is_reached(plan: Plan, among: Among, population: Int, at: In
 
   claim if plan.is_sampled(among, population, at) { plan.reaches(among, population, at) }
 
-  trail_reaches(plan, among, Trail { stops: [Stop { population, at }] }, population, at)
+  itinerary_reaches(plan, among, Itinerary { stops: [Stop { population, at }] }, population, at)
 }
 
-proof fn trail_reaches(plan: Plan, among: Among, trail: Trail, population: Int, at: Instant) {
-  claim if plan.is_trail(among, trail.stops) and trail.ends_in(population, at) {
+proof fn itinerary_reaches(
+  plan: Plan,
+  among: Among,
+  itinerary: Itinerary,
+  population: Int,
+  at: Instant,
+) {
+  claim if plan.is_itinerary(among, itinerary.stops) and itinerary.ends_in(population, at) {
     plan.reaches(among, population, at)
   }
 }
@@ -27,18 +33,18 @@ pub proof fn hop_is_reached(plan: Plan, among: Among, later: Instant, at: Instan
 
   prove every to in 0..plan.routes.size {
     every from in 0..plan.routes.size {
-      every trail: Trail {
-        if plan.is_trail(among, trail.stops)
-            and trail.ends_in(to, later)
+      every itinerary: Itinerary {
+        if plan.is_itinerary(among, itinerary.stops)
+            and itinerary.ends_in(to, later)
             and plan.can_hop(to, later, from, at) {
           plan.reaches(among, from, at)
         }
       }
     }
   } by {
-    longer = Trail { stops: trail.stops + [Stop { population: from, at }] }
-    prove plan.is_trail(among, longer.stops)
-    trail_reaches(plan, among, longer, from, at)
+    longer = Itinerary { stops: itinerary.stops + [Stop { population: from, at }] }
+    prove plan.is_itinerary(among, longer.stops)
+    itinerary_reaches(plan, among, longer, from, at)
   }
 }
 
@@ -58,19 +64,21 @@ pub proof fn nothing_is_reached_yet(plan: Plan, among: Among, at: Instant) {
 
   claim every p in 0..plan.routes.size { not plan.reaches(among, p, at) }
 
-  prove every trail: Trail {
-    if plan.is_trail(among, trail.stops) { trail.stops[trail.stops.size - 1].at.is_before(at) }
+  prove every itinerary: Itinerary {
+    if plan.is_itinerary(among, itinerary.stops) {
+      itinerary.stops[itinerary.stops.size - 1].at.is_before(at)
+    }
   } by {
-    trail_goes_back(plan, among, trail.stops, trail.stops.size - 1)
+    itinerary_goes_back(plan, among, itinerary.stops, itinerary.stops.size - 1)
   }
 }
 
-proof fn trail_goes_back(plan: Plan, among: Among, stops: [Stop], i: Int) {
-  require plan.is_trail(among, stops), 0 <= i < stops.size
+proof fn itinerary_goes_back(plan: Plan, among: Among, stops: [Stop], i: Int) {
+  require plan.is_itinerary(among, stops), 0 <= i < stops.size
 
   claim stops[i].at.is_no_later_than(stops[0].at)
 
-  if i > 0 { trail_goes_back(plan, among, stops, i - 1) }
+  if i > 0 { itinerary_goes_back(plan, among, stops, i - 1) }
 }
 
 // Whether, from `later` back to `at`, no sample is taken outside a group and no lineage can leave
@@ -104,15 +112,15 @@ pub proof fn sealed_group_holds_all(
   }
 
   prove every p in 0..group.size {
-    every trail: Trail {
-      if plan.is_trail(among, trail.stops) and trail.ends_in(p, at) { group[p] }
+    every itinerary: Itinerary {
+      if plan.is_itinerary(among, itinerary.stops) and itinerary.ends_in(p, at) { group[p] }
     }
   } by {
-    trail_stays_in_group(plan, among, group, later, trail.stops, trail.stops.size - 1)
+    itinerary_stays_in_group(plan, among, group, later, itinerary.stops, itinerary.stops.size - 1)
   }
 }
 
-proof fn trail_stays_in_group(
+proof fn itinerary_stays_in_group(
   plan: Plan,
   among: Among,
   group: [Bool],
@@ -120,7 +128,7 @@ proof fn trail_stays_in_group(
   stops: [Stop],
   i: Int,
 ) {
-  require plan.is_valid(), plan.is_trail(among, stops), 0 <= i < stops.size
+  require plan.is_valid(), plan.is_itinerary(among, stops), 0 <= i < stops.size
   require stops[i].at.is_before(later), plan.is_sealed(among, group, later, stops[i].at)
   require every p in 0..group.size {
     if plan.reaches(among, p, later) { group[p] }
@@ -132,11 +140,11 @@ proof fn trail_stays_in_group(
   last = stops[i - 1]
   prove plan.can_hop(last.population, last.at, stops[i].population, stops[i].at)
   if last.at.is_before(later) {
-    trail_stays_in_group(plan, among, group, later, stops, i - 1)
+    itinerary_stays_in_group(plan, among, group, later, stops, i - 1)
   } else {
     // The last hop spans `later`, so the lineage was still at its last stop then.
-    prove plan.is_trail(among, stops[..i])
-    trail_reaches(plan, among, Trail { stops: stops[..i] }, last.population, last.at)
+    prove plan.is_itinerary(among, stops[..i])
+    itinerary_reaches(plan, among, Itinerary { stops: stops[..i] }, last.population, last.at)
     emptied_is_not_reached(plan, among, last.population, last.at)
     prove not plan.empties(last.population, later)
     prove plan.can_hop(last.population, last.at, last.population, later)

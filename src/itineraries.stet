@@ -6,12 +6,12 @@ part of plan
 pub spec fn Plan.reaches(self, among: Among, population: Int, at: Instant) -> Bool {
   opaque
 
-  any trail: Trail {
-    @is_trail(among, trail.stops) and trail.ends_in(population, at)
+  any itinerary: Itinerary {
+    @is_itinerary(among, itinerary.stops) and itinerary.ends_in(population, at)
   }
 }
 
-pub spec fn Plan.is_trail(self, among: Among, stops: [Stop]) -> Bool {
+pub spec fn Plan.is_itinerary(self, among: Among, stops: [Stop]) -> Bool {
   stops.size >= 1
     and @is_sampled(among, stops[0].population, stops[0].at)
     and (every stop in stops { 0 <= stop.population < @routes.size })
