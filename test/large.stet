@@ -2,6 +2,7 @@
 
 import lineage { Founding, History, Migration, Population, Pulse, Resize, Sample, Source, World }
 import random
+import ./replay { replay }
 
 data WrongSequence { sample: Size }
 data WrongCut { kept: Size }
@@ -92,8 +93,7 @@ fn run(title: Str, world: World, sample_count: Size, gap: F64, length: Size, rat
   newick = lineage.to_newick(history.tree, samples)
 
   for sample in [0, sample_count / 2, sample_count - 1] {
-    var sequence = copy original
-    for change in history.changes_to(sample) { sequence[change.position] = change.to }
+    sequence = replay(original, history.changes_to(sample))
     if sequence != history.sequences[sample] { fail WrongSequence { sample } }
   }
 

@@ -38,7 +38,7 @@ test "the same merges and moves happen in any calendar" (dates: Dates, seed: Int
 }
 
 // "b" is founded, trades with "a" for a while, and sends it a pulse.
-fn grow_colony(origin: F64, seed: Int) -> Tree {
+fn grow_dated_islands(origin: F64, seed: Int) -> Tree {
   var world = islands(500.0, 0.002)
   sources: List<Source> = [Source { population: "a", share: 1.0 }]
   world.populations[1].founding = Founding { date: date_of(-3, origin), sources }
@@ -49,8 +49,8 @@ fn grow_colony(origin: F64, seed: Int) -> Tree {
 }
 
 test "a dated world has the same merges and moves in any calendar" (seed: Int) {
-  tree = grow_colony(0.0, seed)
-  for i, node in grow_colony(each_origin(), seed).nodes {
+  tree = grow_dated_islands(0.0, seed)
+  for i, node in grow_dated_islands(each_origin(), seed).nodes {
     expect node.parent == tree.nodes[i].parent
     expect node.moves.map(move => move.cause) == tree.nodes[i].moves.map(move => move.cause)
   }

@@ -1,10 +1,10 @@
 import lineage { Tree }
 import random
-import ./helpers { estimate, expect_equal_shares, islands, samples_of, village }
+import ./helpers { estimate, expect_equal_shares, grow_from, islands, samples_of, village }
+import /test/replay { replay }
 
 fn small_tree(seed: Int) -> Tree {
-  var rng = random.new(seed)
-  lineage.grow(islands(5.0, 0.2), samples_of(4, "a") + samples_of(3, "b", -4.0), edit rng)
+  grow_from(seed, islands(5.0, 0.2), samples_of(4, "a") + samples_of(3, "b", -4.0))
 }
 
 test "each branch and each position gets its share of the changes" {
@@ -114,16 +114,14 @@ test "the changes along a node's path turn the original into its sequence" (
   history =
     lineage.evolve_with(tree, original, 0.2, edit rng, (_, edit draws) => u8(draws.below(3)))
   for node in 0..tree.nodes.size {
-    var sequence = copy original, date = tree.nodes[tree.root()].date
+    var date = tree.nodes[tree.root()].date
     for change in history.changes_to(node) {
       expect tree.path_to(node).has(change.branch)
       expect date <= change.date < tree.nodes[change.branch].date
-      expect sequence[change.position] == change.from and change.from != change.to
-      sequence[change.position] = change.to
       date = change.date
     }
 
-    expect sequence == history.sequences[node]
+    expect replay(original, history.changes_to(node)) == history.sequences[node]
   }
 }
 

@@ -4,6 +4,7 @@
 import lineage { Change, History, Pulse, Tree }
 import random { Rng }
 import ./helpers { all_samples, islands, samples_of, some_samples }
+import /test/replay { replay }
 
 // Around 1e18 dates are 128 apart, so many merges and moves share one.
 fn random_history(date: F64, edit rng: Rng) -> History<u8> {
@@ -80,9 +81,7 @@ test "a cut tree can be evolved, and cut again" (seed: Int) {
   tree = whole.cut(some_samples(whole, edit rng))
   history = lineage.evolve(tree, "TTAG".bytes, "ACGT".bytes, 0.01, edit rng)
   for sample in 0..tree.sample_count {
-    var sequence = copy "TTAG".bytes
-    for change in history.changes_to(sample) { sequence[change.position] = change.to }
-    expect sequence == history.sequences[sample]
+    expect replay("TTAG".bytes, history.changes_to(sample)) == history.sequences[sample]
   }
 
   keep = some_samples(tree, edit rng)

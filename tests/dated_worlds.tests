@@ -151,7 +151,7 @@ fn expect_fair_stay(world: World, population: Size, earliest: F64, latest: F64) 
   )
 }
 
-fn expect_true_history(tree: Tree, world: World) {
+fn expect_allowed_moves_and_stays(tree: Tree, world: World) {
   expect moves_of(tree).all(move => is_allowed(move, world))
   expect tree.nodes[tree.root()].moves.is_empty()
   for node in tree.nodes {
@@ -178,7 +178,7 @@ test "a dated world is refused if it could strand lineages, and otherwise gives 
     samples = dice.samples(world)
     pairs = strandings(world, samples, dates)
     if pairs.is_empty() {
-      expect_true_history(grow_from(seed, world, samples), world)
+      expect_allowed_moves_and_stays(grow_from(seed, world, samples), world)
     } else {
       expect grow_from(seed, world, samples) fails :never_meet(a, b) and pairs.has((a, b))
       refusals += 1
@@ -240,7 +240,7 @@ test "a dated world with extreme numbers gives a true history or a fitting reaso
     }
 
     expect pairs.is_empty()
-    expect_true_history(tree, world)
+    expect_allowed_moves_and_stays(tree, world)
     trees += 1
   }
 

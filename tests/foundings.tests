@@ -118,7 +118,7 @@ test "on one date, foundings come first, then pulses and then samples" (seed: In
   ]
 }
 
-fn grow_colony(founding: Founding) -> Tree {
+fn grow_with_founding(founding: Founding) -> Tree {
   var world = colony()
   world.populations[1].founding = founding
   grow_from(1, world, islanders)
@@ -126,30 +126,30 @@ fn grow_colony(founding: Founding) -> Tree {
 
 test "a founding needs a finite date, known sources, and shares from 0 to 1" {
   for date in [F64.infinity(), -F64.infinity(), F64.nan()] {
-    expect grow_colony(wholly_from("home", date)) fails :bad_founding_date("isle")
+    expect grow_with_founding(wholly_from("home", date)) fails :bad_founding_date("isle")
   }
 
-  expect grow_colony(wholly_from("X", 1900.0)) fails :unknown_source("isle", "X")
+  expect grow_with_founding(wholly_from("X", 1900.0)) fails :unknown_source("isle", "X")
   for share in [-0.5, 1.5, F64.nan()] {
     founding = mixed_from([("home", share), ("home", 1.0 - share)], 1900.0)
-    expect grow_colony(founding) fails :bad_source_share("isle", "home")
+    expect grow_with_founding(founding) fails :bad_source_share("isle", "home")
   }
 }
 
 fn from_home(shares: [F64]) -> Founding { mixed_from(shares.map(share => ("home", share)), 1900.0) }
 
 test "a founding's shares have to add up to 1, within 1e-9" {
-  expect grow_colony(from_home([])) fails :bad_share_total("isle")
-  expect grow_colony(from_home([0.9])) fails :bad_share_total("isle")
-  expect grow_colony(from_home([0.1; 10])) succeeds
+  expect grow_with_founding(from_home([])) fails :bad_share_total("isle")
+  expect grow_with_founding(from_home([0.9])) fails :bad_share_total("isle")
+  expect grow_with_founding(from_home([0.1; 10])) succeeds
   for sign in [-1.0, 1.0] {
-    expect grow_colony(from_home([0.5, 0.5 + sign * 0.9e-9])) succeeds
-    expect grow_colony(from_home([0.5, 0.5 + sign * 1.1e-9])) fails :bad_share_total("isle")
+    expect grow_with_founding(from_home([0.5, 0.5 + sign * 0.9e-9])) succeeds
+    expect grow_with_founding(from_home([0.5, 0.5 + sign * 1.1e-9])) fails :bad_share_total("isle")
   }
 }
 
 test "a source has to be older than the population that it supplies" {
-  expect grow_colony(wholly_from("isle", 1900.0)) fails :late_source("isle", "isle")
+  expect grow_with_founding(wholly_from("isle", 1900.0)) fails :late_source("isle", "isle")
 
   var world = colony()
   world.populations[0].founding = wholly_from("isle", 1900.0)

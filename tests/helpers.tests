@@ -1,4 +1,4 @@
-import lineage { Migration, Move, Population, Sample, Tree, World }
+import lineage { Migration, Move, Population, Pulse, Sample, Tree, World }
 import random { Rng }
 import sim
 import tasks
@@ -27,6 +27,16 @@ pub fn islands(size: F64, rate: F64) -> World {
 // Populations of 100, with no contact.
 pub fn towns(names: [Text]) -> World {
   World { populations: names.map(name => Population { name, size: 100.0 }) }
+}
+
+// The towns "A" and "B", with no contact but this.
+pub fn pair_with(migrations: [Migration] = [], pulses: [Pulse] = []) -> World {
+  World { ..towns(["A", "B"]), migrations, pulses }
+}
+
+// A sample from "A" at 2000, and one from "B".
+pub fn one_each(date_in_b: F64 = 2000.0) -> List<Sample> {
+  samples_of(1, "A", 2000.0) + samples_of(1, "B", date_in_b)
 }
 
 pub fn grow_from(seed: Int, world: World, samples: [Sample], max_moves: Size? = none) -> Tree {

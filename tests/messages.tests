@@ -4,9 +4,12 @@ import ./helpers {
   expect_stranded, grow_from, islands, named_pair, refusal, samples_of, towns, village,
 }
 
+fn left_apart_in(a: Str, b: Str) -> Text {
+  "lineages could be left apart for good in '{a}' and '{b}': far enough back, no migration brings them together (one with a start isn't enough)"
+}
+
 test "a refusal says what to mend" {
-  expect "{GrowError.never_meet("Ely", "York")}"
-    == "lineages could be left apart for good in 'Ely' and 'York': far enough back, no migration brings them together (one with a start isn't enough)"
+  expect "{GrowError.never_meet("Ely", "York")}" == left_apart_in("Ely", "York")
   expect "{GrowError.bad_migration_rate("Ely", "York")}"
     == "the rate of migration from 'Ely' to 'York' must be finite and at least 0"
   expect "{GrowError.too_many_moves(9)}" == "the lineages hadn't met after max_moves = 9 moves"
@@ -19,16 +22,13 @@ test "a refusal says that migrations with a start aren't enough" (seed: Int) {
   expect grow_from(seed, world, samples) succeeds
 
   for edit migration in world.migrations { migration.start = -1_000_000.0 }
-  expect grow_from(seed, world, samples) fails error
-    and "{error}"
-      == "lineages could be left apart for good in 'a' and 'b': far enough back, no migration brings them together (one with a start isn't enough)"
+  expect grow_from(seed, world, samples) fails error and "{error}" == left_apart_in("a", "b")
 }
 
 test "a world with no migration is refused in the same words" {
   samples = samples_of(1, "Ely", 2000.0) + samples_of(1, "York", 2000.0)
   expect grow_from(7, towns(["Ely", "York"]), samples) fails error
-    and "{error}"
-      == "lineages could be left apart for good in 'Ely' and 'York': far enough back, no migration brings them together (one with a start isn't enough)"
+    and "{error}" == left_apart_in("Ely", "York")
 }
 
 test "a refusal of a dated world says what's wrong and where" {

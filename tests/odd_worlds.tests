@@ -49,7 +49,7 @@ fn population(place: Place, sizes: Sizes) -> Population {
 }
 
 // Follows each sample's lineage back to the root, as someone checking a tree by hand would.
-fn expect_true_history(tree: Tree, world: World, samples: [Sample]) {
+fn expect_unbroken_lineages(tree: Tree, world: World, samples: [Sample]) {
   // The ancestors are numbered from the latest to the earliest.
   for node in tree.sample_count..tree.root() {
     expect tree.nodes[node + 1].date <= tree.nodes[node].date
@@ -97,7 +97,7 @@ test "any valid world gives a true history or a fitting reason" (draft: Draft, s
     return
   }
 
-  expect_true_history(tree, world, samples)
+  expect_unbroken_lineages(tree, world, samples)
 }
 
 fn Draft.has_extreme_amount(self) -> Bool {
@@ -141,5 +141,5 @@ test "any numbers at all give a tree or a refusal" (
   samples = dates.map(date => Sample { name: "", date, population: "a" })
   var rng = random.new(1)
   tree = lineage.grow(world, samples, edit rng) catch _ { return }
-  expect_true_history(tree, world, samples)
+  expect_unbroken_lineages(tree, world, samples)
 }

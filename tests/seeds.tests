@@ -1,4 +1,5 @@
-// People keep seeds, so a new version has to grow the same trees from them.
+// People keep seeds, so a new version has to grow the same trees from them. The numbers here are
+// recorded answers, which nothing else predicts.
 
 import lineage { Founding, Migration, Population, Pulse, Resize, Sample, Source, Tree, World }
 import random
@@ -20,7 +21,7 @@ const world = World {
   ],
 }
 
-test "an undated world grows the trees that it did before worlds had dates" {
+test "an undated world grows the recorded trees from its seeds" {
   samples = samples_of(3, "b", -2.0) + samples_of(30, "a") + samples_of(2, "c", -2.0)
   trees = List.filled_by(100, seed => grow_from(seed, world, samples))
   expect trees.sum(tree => tree.nodes.sum(node => node.moves.size)) == 7504
@@ -28,7 +29,7 @@ test "an undated world grows the trees that it did before worlds had dates" {
   expect trees.sum(tree => root_date(tree)) == -3987.6417485985958
 }
 
-test "a retry after too many moves grows the tree that it did before worlds had dates" {
+test "a retry after too many moves grows the recorded tree from the same Rng" {
   var rng = random.new(1)
   samples = samples_of(30, "a")
   expect lineage.grow(world, samples, edit rng, max_moves: 5) fails :too_many_moves(5)
