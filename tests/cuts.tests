@@ -1,46 +1,12 @@
-import lineage { Change, History, Migration, Population, Resize, Sample, Tree, World }
-import random
-import ./helpers {
-  estimate, grow_from, many_trees, newick_unless_stopped, root_date, samples_of, village,
-}
-
-// The world and the samples of README.md's first example.
-const world = World {
-  populations: [
-    Population { name: "coast", size: 200.0 },
-    Population {
-      name: "isle",
-      size: 20.0,
-      resizes: [Resize { since: 1500.0, date: 2000.0, size: 90.0 }],
-    },
-  ],
-  migrations: [Migration { from: "coast", to: "isle", rate: 0.005 }],
-}
-
-const samples: List<Sample> = [
-  Sample { name: "A", date: 2000.0, population: "isle" },
-  Sample { name: "B", date: 2000.0, population: "isle" },
-  Sample { name: "C", date: 1850.0, population: "coast" },
-]
-
-fn example_tree() -> Tree { grow_from(7, world, samples) }
-
-fn example_history() -> History<u8> {
-  var rng = random.new(7)
-  tree = lineage.grow(world, samples, edit rng)
-  lineage.evolve(tree, "GATTACAGATTACA".bytes, "ACGT".bytes, 0.0005, edit rng)
-}
-
-fn newick_of(tree: Tree, kept: [Int]) -> Text {
-  lineage.to_newick(tree, kept.map(sample => samples[sample]))
-}
+import lineage { Change }
+import ./example { example_history, example_tree }
+import ./helpers { estimate, grow_from, many_trees, root_date, samples_of, village }
 
 test "an ancestor goes when one of its two lineages is lost" {
   whole = example_tree()
   tree = whole.cut([0, 2])
   expect tree.nodes.size == 3 and whole.nodes.size == 5
   expect tree.nodes[2].population == 0 and root_date(tree).to_fixed(2) == "1471.29"
-  expect newick_of(tree, [0, 2]) == "(C:378.7051872311356,A:528.7051872311356);"
   expect tree.nodes[0].moves == whole.nodes[0].moves + whole.nodes[3].moves
   expect tree.nodes[0].moves.size == 1
 }
@@ -49,41 +15,7 @@ test "the kept samples are numbered in the order listed" {
   whole = example_tree()
   tree = whole.cut([2, 0, 1])
   expect tree.nodes.map(node => node.parent) == [4, 3, 3, 4, none]
-  expect newick_of(tree, [2, 0, 1]) == lineage.to_newick(whole, samples)
   expect tree.cut([1, 0]) == whole.cut([0, 2])
-}
-
-test "reordering the samples reorders their names, and leaves the Newick text as it was" {
-  text = "(C:378.7051872311356,(B:475.15856459935935,A:475.15856459935935):53.546622631776245);"
-  whole = example_tree()
-  expect whole.names == ["A", "B", "C"] and lineage.to_newick(whole) == text
-
-  tree = whole.cut([2, 0, 1])
-  expect tree.names == ["C", "A", "B"] and lineage.to_newick(tree) == text
-  expect newick_of(tree, [2, 0, 1]) == text
-}
-
-test "the names last through a second cut, and through evolving" {
-  once = example_tree().cut([2, 0, 1])
-  var rng = random.new(7)
-  tree = each(
-    once.cut([1, 0]),
-    example_history().cut([2, 0, 1]).cut([1, 0]).tree,
-    lineage.evolve(once.cut([1, 0]), "GATTACA".bytes, "ACGT".bytes, 0.0005, edit rng).tree,
-  )
-
-  expect tree.names == ["A", "C"]
-  expect lineage.to_newick(tree) == "(C:378.7051872311356,A:528.7051872311356);"
-}
-
-test "one survivor is written as its name" {
-  expect lineage.to_newick(example_tree().cut([1])) == "B;"
-  expect lineage.to_newick(example_history().cut([1]).tree) == "B;"
-}
-
-test "a list that wasn't reordered with the cut stops the writing of Newick text" {
-  tree = example_tree().cut(each([2, 0, 1], [1, 0, 2]))
-  expect newick_unless_stopped(tree, samples) == none
 }
 
 test "keeping every sample in order gives the same tree" {

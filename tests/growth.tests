@@ -244,15 +244,3 @@ test "migration can be endlessly fast where no lineage goes" {
   world.migrations = List.filled(2, Migration { from: "a", to: "b", rate: F64.max_value() })
   expect grow_from(1, world, samples_of(5, "a")) succeeds
 }
-
-test "a tree is written in Newick under its samples' names" {
-  var rng = random.new(1)
-  samples = samples_of(1, "a", -2.5) + samples_of(1, "b")
-  world = World {
-    ..islands(1e-30, 0.0),
-    migrations: [Migration { from: "a", to: "b", rate: 1e30 }],
-  }
-
-  text = lineage.to_newick(lineage.grow(world, samples, edit rng), samples)
-  expect text == "(a0:0,b0:2.5);" or text == "(b0:2.5,a0:0);"
-}

@@ -1,7 +1,5 @@
 import lineage { Migration, Move, Population, Pulse, Sample, Tree, World }
 import random { Rng }
-import sim
-import tasks
 
 // Samples that share a date and a population.
 pub fn samples_of(count: Size, population: Str, date: F64 = 0.0) -> List<Sample> {
@@ -71,15 +69,6 @@ pub fn some_samples(tree: Tree, edit rng: Rng) -> List<Int> {
   rng.shuffle(edit keep)
   keep.truncate(1 + rng.below(keep.size))
   keep
-}
-
-// The text that's written with this list, or none if the call panics.
-pub fn newick_unless_stopped(tree: Tree, samples: [Sample]) -> Text? {
-  sim.allow_panics(1)
-  tasks.isolated(() => lineage.to_newick(tree, samples)) catch stop {
-    expect stop.reason == :panic
-    return none
-  }
 }
 
 pub fn moves_of(tree: Tree) -> List<Move> { tree.nodes.flat_map(node => node.moves) }
