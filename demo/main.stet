@@ -67,7 +67,7 @@ fn miscopy(word: Text, edit rng: Rng) -> Text {
 // Prints a node, what happened on the branch that leads to it, and then its descendants.
 fn print_family(history: History<Text>, node: Size, prefix: Str, indent: Str) {
   book = history.tree.nodes[node]
-  name = survivors.get(node)?.name else "lost copy"
+  name = history.tree.names.get(node) else "lost copy"
   var line = "{prefix}{name}, {abbeys.populations[book.population].name} {book.date.to_fixed(0)}"
   slips = history.changes[node].map(change => "{change.from} > {change.to}")
   if not slips.is_empty() { line.add("  [{slips.join(", ")}]") }
@@ -92,9 +92,7 @@ fn main() -> u8 {
   history = lineage.evolve_with(tree, original, 0.001, edit rng, miscopy)
 
   Console.print("   {verse}\n")
-  for i, book in survivors {
-    Console.print("{book.name}: {history.sequences[i].join(" ")}")
-  }
+  for i, name in history.tree.names { Console.print("{name}: {history.sequences[i].join(" ")}") }
 
   Console.print("")
   print_family(history, history.tree.root(), "", "")

@@ -5,6 +5,7 @@ import random
 import ./replay { replay }
 
 data WrongSequence { sample: Size }
+data WrongNames {}
 data WrongCut { kept: Size }
 data SlowCut { kept: Size, time: Duration }
 
@@ -90,7 +91,8 @@ fn run(title: Str, world: World, sample_count: Size, gap: F64, length: Size, rat
   grown = Clock.monotonic()
   history = lineage.evolve(tree, original, "ACGT".bytes, rate, edit rng)
   evolved = Clock.monotonic()
-  newick = lineage.to_newick(history.tree, samples)
+  newick = lineage.to_newick(history.tree)
+  if history.tree.names != samples.map(sample => sample.name) { fail WrongNames {} }
 
   for sample in [0, sample_count / 2, sample_count - 1] {
     sequence = replay(original, history.changes_to(sample))
